@@ -1,0 +1,21 @@
+# Notes
+
+## Open questions
+- **Does a rewind swap a roll's edges?** The spec only speaks of the ends. We assume that it doesn't:
+  the edge that was nearest the reel's front edge stays the front edge, and rolls are spliced front
+  edge to front edge. A mill that turns rolls edge for edge would need a way to log that.
+- **Does every operation rewind?** We assume that slitting, cutting and splicing each wind the paper
+  onto a new core, once, and that what isn't unwound stays on its old core, unturned. Topping up a
+  roll on its own core has no record of its own.
+- **Should a log with a rejected record still give a report?** We assume not, since a missing
+  operation would put defects in the wrong places on rolls that look fine.
+
+## Rules that must always hold
+1. Every bit of a reel is in exactly one place: on a finished roll, in the waste or still on the
+   reel. No paper is used twice, and none goes missing.
+2. The end that comes off first winds up at the core, and paper that stays on its core doesn't move.
+3. Two full rewinds put everything back exactly. No position is ever rounded.
+4. A roll shows a defect exactly where it holds that defect's paper, so a defect that straddles a
+   cut or a slit is on every roll that got part of it, and on no other.
+5. A record that uses paper twice or cites an unknown reel is rejected with its line and the reason,
+   and changes nothing.
