@@ -1,0 +1,44 @@
+// Distances along and across the paper. Each is a whole number of micrometres, so that turning a
+// roll around is exact.
+
+type Metres = Decimal(6)
+type Millimetres = Decimal(3)
+
+// A distance from a core or an edge.
+pub type Position = Int where it >= 0
+
+// The length or the width of some paper.
+pub type Extent = Int where it > 0
+
+// The micrometres from `start` up to `end`. Two spans that only touch have no paper in common.
+pub data Span { start: Position, end: Position } where start < end
+
+pub fn Span.size(self) -> Extent { @end - @start }
+
+// Reads a distance such as "12.5m" or "300mm". Returns none if it would have to be rounded.
+pub fn parse(word: Str) -> Position? {
+  if word.strip_suffix("mm") is some(number) { return micrometres<Millimetres>(number) }
+  micrometres<Metres>(try word.strip_suffix("m"))
+}
+
+fn micrometres<Unit: Decimal>(number: Str) -> Position? {
+  // Unit.read would also take a sign, an exponent or a bare point.
+  if not number.split('.').all(is_digits) { return none }
+  Position.of((try Unit.read(number)).units)
+}
+
+fn is_digits(text: Str) -> Bool {
+  not text.is_empty() and text.bytes.all(byte => byte.is_digit())
+}
+
+pub fn in_metres(distance: Int) -> Text {
+  "{Metres.units(distance).text().without_trailing_zeros()}m"
+}
+
+pub fn in_millimetres(distance: Int) -> Text {
+  "{Millimetres.units(distance).text().without_trailing_zeros()}mm"
+}
+
+pub fn Span.in_metres(self) -> Text { "{in_metres(@start)}..{in_metres(@end)}" }
+
+pub fn Span.in_millimetres(self) -> Text { "{in_millimetres(@start)}..{in_millimetres(@end)}" }
