@@ -1,0 +1,200 @@
+// The paper that's wound on one core, and how a winder moves it to another.
+//
+// Positions along a reel or a roll count from its core, and positions across it from its front
+// edge.
+import ./lengths { Extent, Position, Span }
+
+// An unbroken rectangle of one reel's paper.
+pub data Stretch {
+  reel: Size,  // The reels are numbered in the order of the log.
+  along: Span,
+  across: Span,
+  is_reversed: Bool,  // The end that was nearer the reel's core is now the outer one.
+}
+
+// The stretches run from the core outward, with a splice between each and the next.
+pub type Winding {
+  pub readonly width: Extent,
+  pub readonly length: Position,
+  pub readonly stretches: List<Stretch>,
+}
+  claim @length == total_length(@stretches)
+  claim every stretch in @stretches { stretch.across.end - stretch.across.start == @width }
+
+// One square micrometre of a reel. The claims follow each of them through every operation.
+pub spec data Spot { reel: Int, along: Int, across: Int }
+
+pub spec fn total_length(stretches: [Stretch]) -> Int {
+  stretches.sum(stretch => stretch.along.end - stretch.along.start)
+}
+
+// The spot of the reel that lies this far from the stretch's inner end and its front edge.
+pub spec fn Stretch.origin(self, along: Int, across: Int) -> Spot {
+  Spot {
+    reel: @reel,
+    along: if @is_reversed { @along.end - 1 - along } else { @along.start + along },
+    across: @across.start + across,
+  }
+}
+
+// The spot that lies this far from the core and the front edge, or none beyond the outer end.
+pub spec fn origin(stretches: [Stretch], along: Int, across: Int) -> Spot? {
+  outer = stretches.last() else return none
+  inner = stretches[..stretches.size - 1]
+  if along < total_length(inner) { return origin(inner, along, across) }
+  if along < total_length(stretches) {
+    outer.origin(along - total_length(inner), across)
+  } else {
+    none
+  }
+}
+
+pub fn Winding.empty(width: Extent) -> Winding { Winding { width, length: 0, stretches: [] } }
+
+pub fn Winding.of_reel(reel: Size, length: Extent, width: Extent) -> Winding {
+  // A reel that's just been made holds its own paper, in order.
+  claim every along in 0..length {
+    every across: Int {
+      origin(result.stretches, along, across) == Spot { reel, along, across }
+    }
+  }
+
+  whole = Stretch {
+    reel,
+    along: Span { start: 0, end: length },
+    across: Span { start: 0, end: width },
+    is_reversed: false,
+  }
+
+  Winding { width, length, stretches: [whole] }
+}
+
+fn Stretch.turned(self) -> Stretch { Stretch { ..self, is_reversed: not @is_reversed } }
+
+// Cuts a stretch this far from its outer end, and returns the inner part and the outer part.
+fn Stretch.split(self, outer_length: Extent) -> (Stretch, Stretch) {
+  require outer_length < @along.size()
+
+  cut = if @is_reversed { @along.start + outer_length } else { @along.end - outer_length }
+  low = Stretch { ..self, along: Span { start: @along.start, end: cut } }
+  high = Stretch { ..self, along: Span { start: cut, end: @along.end } }
+  if @is_reversed { (high, low) } else { (low, high) }
+}
+
+// Unwinds this much from the outside of `source`, and winds it on over what's already here.
+pub fn Winding.wind_from(edit self, edit source: Winding, length: Extent) {
+  require source.width == @width, length <= source.length, length <= Int.max_value() - @length
+
+  claim @length == old @length + length and source.length == old source.length - length
+  claim @width == old @width and source.width == old source.width
+
+  // The paper that comes off first is wound on first, so it's turned around.
+  claim every moved in 0..length {
+    every across: Int {
+      origin(@stretches, old @length + moved, across)
+        == origin(old source.stretches, old source.length - 1 - moved, across)
+    }
+  }
+
+  // The paper that stays on either core doesn't move.
+  claim every along in 0..old @length {
+    every across: Int {
+      origin(@stretches, along, across) == origin(old @stretches, along, across)
+    }
+  }
+
+  claim every along in 0..source.length {
+    every across: Int {
+      origin(source.stretches, along, across) == origin(old source.stretches, along, across)
+    }
+  }
+
+  var wanted: Int = length
+  while wanted > 0 {
+    invariant 0 <= wanted <= length
+    invariant @length == old @length + length - wanted
+    invariant source.length == old source.length - length + wanted
+    invariant every along in 0..source.length {
+      every across: Int {
+        origin(source.stretches, along, across) == origin(old source.stretches, along, across)
+      }
+    }
+
+    invariant every along in old @length..@length {
+      every across: Int {
+        origin(@stretches, along, across)
+          == origin(old source.stretches, old source.length - 1 - (along - old @length), across)
+      }
+    }
+
+    spec wound = @length
+    spec unwound = source.stretches
+    stretch = source.unwind_stretch(wanted)
+    @wind_on(stretch.turned())
+    prove every along in wound..@length {
+      every across: Int {
+        origin(@stretches, along, across) == stretch.origin(@length - 1 - along, across)
+          and origin(unwound, source.length + @length - 1 - along, across)
+            == stretch.origin(@length - 1 - along, across)
+      }
+    }
+
+    wanted -= stretch.along.size()
+  }
+}
+
+// Removes the outermost stretch, or just its outer part if it's longer than `max_length`.
+fn Winding.unwind_stretch(edit self, max_length: Extent) -> Stretch {
+  claim result.along.size() <= max_length and @length == old @length - result.along.size()
+  claim every along in @length..old @length {
+    every across: Int {
+      origin(old @stretches, along, across) == result.origin(along - @length, across)
+    }
+  }
+
+  var outer = @stretches.pop() else panic("a winding that has a length has a stretch")
+  if max_length < outer.along.size() {
+    (kept, cut_off) = outer.split(max_length)
+    @stretches.push(kept)
+    outer = cut_off
+  }
+
+  @length -= outer.along.size()
+  outer
+}
+
+fn Winding.wind_on(edit self, stretch: Stretch) {
+  require stretch.across.size() == @width
+  claim @length == old @length + stretch.along.size()
+  claim every along in 0..@length {
+    every across: Int {
+      origin(@stretches, along, across)
+        == if along < old @length {
+          origin(old @stretches, along, across)
+        } else {
+          stretch.origin(along - old @length, across)
+        }
+    }
+  }
+
+  @stretches.push(stretch)
+  @length += stretch.along.size()
+}
+
+// This is only here for its claim: two full rewinds put every spot back where it was.
+pub fn two_rewinds_change_nothing(take roll: Winding) -> ProofOnly<Bool> {
+  claim result
+
+  spec before = roll.stretches
+  length = Extent.of(roll.length) else return proof_only(true)
+  var once = Winding.empty(roll.width), twice = Winding.empty(roll.width)
+  once.wind_from(edit roll, length)
+  twice.wind_from(edit once, length)
+  proof_only(
+    twice.length == length and every along in 0..length {
+      every across: Int {
+        origin(twice.stretches, along, across) == origin(before, along, across)
+      }
+    }
+  )
+}

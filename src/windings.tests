@@ -1,0 +1,46 @@
+fn stretch(reel: Size, start: Position, end: Position, is_reversed: Bool) -> Stretch {
+  Stretch { reel, along: Span { start, end }, across: Span { start: 0, end: 10 }, is_reversed }
+}
+
+fn rewound(take roll: Winding) -> Winding {
+  var core = Winding.empty(roll.width)
+  length = roll.length
+  core.wind_from(edit roll, length)
+  core
+}
+
+// 100 of reel 0, spliced to 50 of reel 1.
+fn spliced() -> Winding {
+  var first = Winding.of_reel(0, 100, 10), second = Winding.of_reel(1, 50, 10)
+  var roll = Winding.empty(10)
+  roll.wind_from(edit first, 100)
+  roll.wind_from(edit second, 50)
+  roll
+}
+
+test "a cut takes the outer paper and turns it, and leaves the rest as it was" {
+  var reel = Winding.of_reel(0, 100, 10), roll = Winding.empty(10)
+  roll.wind_from(edit reel, 30)
+  expect roll.stretches == [stretch(0, 70, 100, true)]
+  expect reel.stretches == [stretch(0, 0, 70, false)]
+}
+
+test "a rewind reverses the order of the stretches, and each stretch" {
+  expect spliced().stretches == [stretch(0, 0, 100, true), stretch(1, 0, 50, true)]
+  expect rewound(spliced()).stretches == [stretch(1, 0, 50, false), stretch(0, 0, 100, false)]
+  expect rewound(rewound(spliced())) == spliced()
+}
+
+test "a cut can pass a splice" {
+  var source = spliced(), roll = Winding.empty(10)
+  roll.wind_from(edit source, 60)
+  expect roll.stretches == [stretch(1, 0, 50, false), stretch(0, 0, 10, false)]
+  expect source.stretches == [stretch(0, 10, 100, true)]
+}
+
+test "a cut at a splice leaves no empty stretch" {
+  var source = spliced(), roll = Winding.empty(10)
+  roll.wind_from(edit source, 50)
+  expect roll.stretches == [stretch(1, 0, 50, false)]
+  expect source.stretches == [stretch(0, 0, 100, true)]
+}
