@@ -181,6 +181,40 @@ fn Winding.wind_on(edit self, stretch: Stretch) {
   @length += stretch.along.size()
 }
 
+// The part of the paper that lies between two knives, along its whole length.
+pub fn Winding.lane(self, between: Span) -> Winding {
+  require between.end <= @width
+
+  claim result.length == @length and result.width == between.size()
+
+  // Slitting only moves the front edge.
+  claim every along in 0..@length {
+    every across: Int {
+      origin(result.stretches, along, across) == origin(@stretches, along, between.start + across)
+    }
+  }
+
+  var lane = Winding.empty(between.size())
+  for at, stretch in @stretches {
+    invariant lane.width == between.size() and lane.length == total_length(@stretches[..at])
+    invariant every along in 0..lane.length {
+      every across: Int {
+        origin(lane.stretches, along, across)
+          == origin(@stretches[..at], along, between.start + across)
+      }
+    }
+
+    lane.wind_on(stretch.narrowed(between))
+  }
+
+  lane
+}
+
+fn Stretch.narrowed(self, between: Span) -> Stretch {
+  edge = @across.start
+  Stretch { ..self, across: Span { start: edge + between.start, end: edge + between.end } }
+}
+
 // This is only here for its claim: two full rewinds put every spot back where it was.
 pub fn two_rewinds_change_nothing(take roll: Winding) -> ProofOnly<Bool> {
   claim result

@@ -44,3 +44,10 @@ test "a cut at a splice leaves no empty stretch" {
   expect roll.stretches == [stretch(1, 0, 50, false)]
   expect source.stretches == [stretch(0, 0, 100, true)]
 }
+
+test "a lane has its share of every stretch, and a lane of a lane adds up the offsets" {
+  lane = spliced().lane(Span { start: 2, end: 9 }).lane(Span { start: 1, end: 4 })
+  expect lane.width == 3 and lane.length == 150
+  expect lane.stretches
+    == spliced().stretches.map(whole => Stretch { ..whole, across: Span { start: 3, end: 6 } })
+}
