@@ -1,0 +1,125 @@
+// Where the reels' defects lie on a roll.
+//
+// A defect is only ever stored in its reel's own coordinates. Its place on a roll is worked out
+// from the roll's stretches, so no operation has to carry it along, and none can drop it.
+import ./lengths { Position, Span }
+import ./windings { Spot, Stretch, Winding, origin, total_length }
+
+// A rectangle on a reel or a roll.
+pub data Area { along: Span, across: Span }
+
+pub data Defect { name: Text, line: Int, area: Area, note: Text }
+
+// A reel as the paper machine made it.
+pub data Reel { name: Text, area: Area, defects: List<Defect> = [] }
+
+// The part of a defect that one stretch holds, in the roll's coordinates. `defect` is an index into
+// the reel's defects.
+pub data Mark { reel: Size, defect: Size, area: Area }
+
+pub spec fn Area.covers(self, along: Int, across: Int) -> Bool {
+  @along.start <= along < @along.end and @across.start <= across < @across.end
+}
+
+// The claims ask, of every place on a roll and every defect, whether the one shows the other.
+spec data Probe { along: Int, across: Int, reel: Int, defect: Int }
+
+spec fn is_marked(marks: [Mark], probe: Probe) -> Bool {
+  any mark in marks {
+    mark.reel == probe.reel
+      and mark.defect == probe.defect
+      and mark.area.covers(probe.along, probe.across)
+  }
+}
+
+spec fn is_in_defect(spot: Spot, defects: [Defect], probe: Probe) -> Bool {
+  spot.reel == probe.reel
+    and 0 <= probe.defect < defects.size
+    and defects[probe.defect].area.covers(spot.along, spot.across)
+}
+
+spec fn is_defective(stretches: [Stretch], reels: [Reel], probe: Probe) -> Bool {
+  origin(stretches, probe.along, probe.across) is some(spot)
+    and 0 <= spot.reel < reels.size
+    and is_in_defect(spot, reels[spot.reel].defects, probe)
+}
+
+// Whether a stretch that begins this far from the core holds the probe's place.
+spec fn is_on(stretch: Stretch, start: Int, probe: Probe) -> Bool {
+  0 <= probe.along - start < stretch.along.size() and 0 <= probe.across < stretch.across.size()
+}
+
+// The part of `span` that's within `window`, measured from the window's start.
+fn clip(span: Span, window: Span) -> Span? {
+  start = max(span.start, window.start)
+  end = min(span.end, window.end)
+  if start < end {
+    Span { start: start - window.start, end: end - window.start }
+  } else {
+    none
+  }
+}
+
+// Where an area of the reel lies, if the stretch begins this far from the core.
+fn place(area: Area, stretch: Stretch, start: Position) -> Area? {
+  along = try clip(area.along, stretch.along)
+  across = try clip(area.across, stretch.across)
+  offset = if stretch.is_reversed { stretch.along.size() - along.end } else { along.start }
+  Area { along: Span { start: start + offset, end: start + offset + along.size() }, across }
+}
+
+fn marks_on(stretch: Stretch, start: Position, defects: [Defect]) -> List<Mark> {
+  claim every probe: Probe {
+    is_marked(result, probe)
+      == (is_on(stretch, start, probe)
+        and is_in_defect(stretch.origin(probe.along - start, probe.across), defects, probe))
+  }
+
+  var marks = List<Mark>()
+  for index, defect in defects {
+    invariant every probe: Probe {
+      is_marked(marks, probe)
+        == (probe.defect < index
+          and is_on(stretch, start, probe)
+          and is_in_defect(stretch.origin(probe.along - start, probe.across), defects, probe))
+    }
+
+    area = place(defect.area, stretch, start) else continue
+    marks.push(Mark { reel: stretch.reel, defect: index, area })
+  }
+
+  marks
+}
+
+// The defects on a winding, from its core outward.
+pub fn locate(winding: Winding, reels: [Reel]) -> List<Mark> {
+  // A defect is marked at a place if, and only if, the paper there came from that defect.
+  claim every probe: Probe {
+    is_marked(result, probe)
+      == (0 <= probe.along
+        and 0 <= probe.across < winding.width
+        and is_defective(winding.stretches, reels, probe))
+  }
+
+  var marks = List<Mark>(), start = 0
+  for at, stretch in winding.stretches {
+    invariant start == total_length(winding.stretches[..at])
+    invariant every probe: Probe {
+      is_marked(marks, probe)
+        == (0 <= probe.along
+          and 0 <= probe.across < winding.width
+          and is_defective(winding.stretches[..at], reels, probe))
+    }
+
+    marks.append(marks_on(stretch, start, reels[stretch.reel].defects))
+    start += stretch.along.size()
+  }
+
+  marks.sort_by(mark => (mark.area.along.start, mark.area.across.start))
+  marks
+}
+
+pub fn Mark.is_whole(self, defect: Defect) -> Bool {
+  @area.along.size() == defect.area.along.size()
+    and @area.across.size() == defect.area.across.size()
+}
