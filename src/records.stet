@@ -1,0 +1,189 @@
+// Reads one line of the log. README.md gives the syntax.
+import ./defects { Area }
+import ./lengths { Extent, Span }
+import ./lengths
+
+pub type Record = reel(NewReel) | defect(NewDefect) | run(Run)
+
+pub data NewReel { name: Text, length: Extent, width: Extent }
+pub data NewDefect { name: Text, reel: Text, area: Area, note: Text }
+
+// Every operation is one run of a winder. The feeds are unwound one after another, spliced, and
+// wound onto a new core for each lane. So the paper is turned once, however much is done to it.
+pub data Run { feeds: List<Feed>, lanes: List<Lane> } where feeds.size > 0 and lanes.size > 0
+
+// With no length, a feed is all that's left on its core.
+pub data Feed { name: Text, length: Extent? = none }
+
+// Lanes are listed from the front edge. One with no width takes what the others leave.
+pub data Lane { target: Target, width: Extent? = none }
+
+pub type Target = roll(Text) | waste
+
+pub data Malformed { reason: Text }
+
+const punctuation = ascii_set(",+")
+const word_ends = ascii_set(" \t,+")
+
+// Returns none for a blank line or a comment.
+pub fn parse(line: [u8]) -> Record? {
+  text = line.utf8() else fail Malformed { reason: "the line isn't UTF-8" }
+  var words = Words { rest: text }
+  if words.peek().is_empty() { return none }
+
+  // Names and notes are printed, so they mustn't be able to drive a terminal.
+  if text.chars.any(char => char != '\t' and char.is_unsafe_to_print()) {
+    fail Malformed { reason: "the line has a control character" }
+  }
+
+  record = words.record()
+  if not words.peek().is_empty() { fail words.expected("the end of the record") }
+  record
+}
+
+// The part of a line that hasn't been read yet.
+type Words { rest: Str }
+
+fn Words.record(edit self) -> Record {
+  if @accept("reel") { return :reel(@reel()) }
+  if @accept("defect") { return :defect(@defect()) }
+  if @accept("rewind") { return :run(@into_one_roll([Feed { name: @source() }])) }
+  if @accept("cut") { return :run(@cut()) }
+  if @accept("splice") { return :run(@splice()) }
+  if @accept("slit") { return :run(@slit()) }
+  if @accept("scrap") {
+    return :run(Run { feeds: [@feed()], lanes: [Lane { target: :waste }] })
+  }
+
+  fail @expected("reel, defect, rewind, cut, splice, slit or scrap")
+}
+
+fn Words.reel(edit self) -> NewReel {
+  name = @name("a name for the reel")
+  @require_word("length")
+  length = @extent(a_length)
+  @require_word("width")
+  NewReel { name, length, width: @extent("a width above zero, such as 2400mm") }
+}
+
+fn Words.defect(edit self) -> NewDefect {
+  name = @name("a name for the defect")
+  @require_word("on")
+  reel = @name("the name of a reel")
+  @require_word("along")
+  along = @span()
+  @require_word("across")
+  area = Area { along, across: @span() }
+
+  // A note keeps any #, as in "mark from felt #2".
+  note = @rest.trim().replace("\t", " ")
+  @rest = ""
+  NewDefect { name, reel, area, note }
+}
+
+fn Words.cut(edit self) -> Run {
+  name = @source()
+  length = @extent(a_length)
+  @into_one_roll([Feed { name, length }])
+}
+
+fn Words.splice(edit self) -> Run {
+  feeds = @feeds()
+  if feeds.size < 2 { fail @expected("'+' and another roll to splice on") }
+  @into_one_roll(feeds)
+}
+
+fn Words.slit(edit self) -> Run {
+  feeds = @feeds()
+  @require_word("into")
+  var lanes: List<Lane> = [@lane()]
+  while @accept(",") { lanes.push(@lane()) }
+  if lanes.count(lane => lane.width is none) > 1 {
+    fail Malformed { reason: "only one lane can take the rest of the width" }
+  }
+
+  Run { feeds, lanes }
+}
+
+fn Words.into_one_roll(edit self, take feeds: List<Feed>) -> Run {
+  @require_word("into")
+  Run { feeds, lanes: [Lane { target: :roll(@name("a name for the new roll")) }] }
+}
+
+fn Words.feeds(edit self) -> List<Feed> {
+  var feeds: List<Feed> = [@feed()]
+  while @accept("+") { feeds.push(@feed()) }
+  feeds
+}
+
+fn Words.feed(edit self) -> Feed {
+  name = @source()
+  if @peek() is "" | "+" | "into" { return Feed { name } }
+  Feed { name, length: @extent(a_length) }
+}
+
+fn Words.lane(edit self) -> Lane {
+  target: Target = if @accept("waste") {
+    :waste
+  } else {
+    :roll(@name("a new roll's name or 'waste'"))
+  }
+
+  if @accept("rest") { return Lane { target } }
+  Lane { target, width: @extent("'rest' or a width above zero, such as 2400mm") }
+}
+
+fn Words.source(edit self) -> Text { @name("the name of a reel or a roll") }
+
+fn Words.name(edit self, wanted: Str) -> Text {
+  word = @peek()
+  if word is "" | "," | "+" | "into" | "waste" { fail @expected(wanted) }
+  @skip()
+  word
+}
+
+const a_length = "a length above zero, such as 1200.5m"
+
+fn Words.extent(edit self, wanted: Str) -> Extent {
+  distance = lengths.parse(@peek()) else fail @expected(wanted)
+  extent = Extent.of(distance) else fail @expected(wanted)
+  @skip()
+  extent
+}
+
+fn Words.span(edit self) -> Span {
+  wanted = "a range such as 10m..12.5m or 400mm..450mm"
+  (from, some(to)) = @peek().cut_text("..") else fail @expected(wanted)
+  start = lengths.parse(from) else fail @expected(wanted)
+  end = lengths.parse(to) else fail @expected(wanted)
+  if start >= end { fail @expected("a range that ends above its start") }
+  @skip()
+  Span { start, end }
+}
+
+fn Words.require_word(edit self, word: Str) {
+  if not @accept(word) { fail @expected("'{word}'") }
+}
+
+fn Words.accept(edit self, word: Str) -> Bool {
+  if @peek() != word { return false }
+  @skip()
+  true
+}
+
+// The next word or punctuation mark, or "" at the end. A # only begins a comment at the start of a
+// word, or else `scrap A#2` would scrap A.
+fn Words.peek(self) -> Str {
+  text = @rest.trim_start()
+  if text.is_empty() or text.starts_with("#") { return "" }
+  if punctuation.has(text[0]) { return text[..1] }
+  text[..text.find_in(word_ends) else text.size]
+}
+
+fn Words.skip(edit self) { @rest = @rest.trim_start()[@peek().size..] }
+
+fn Words.expected(self, wanted: Str) -> Malformed {
+  word = @peek()
+  found = if word.is_empty() { "the record ends" } else { "found '{word}'" }
+  Malformed { reason: "expected {wanted}, but {found}" }
+}

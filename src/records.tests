@@ -1,0 +1,71 @@
+const metre = 1_000_000
+const millimetre = 1000
+
+fn run(take feeds: List<Feed>, take lanes: List<Lane>) -> Record { :run(Run { feeds, lanes }) }
+
+fn reason(line: [u8]) -> Text {
+  _ = parse(line) catch e { return e.reason }
+  "accepted"
+}
+
+test "blank lines and comments hold no record" {
+  expect parse(each("", " \t", "# reel R", "  #")) is none
+}
+
+test "a reel" {
+  expect parse("reel R#1\tlength 12m  width 60mm # the night shift")
+    == :reel(NewReel { name: "R#1", length: 12 * metre, width: 60 * millimetre })
+}
+
+test "a defect, whose note runs to the end of the line" {
+  area = Area { along: Span { start: metre, end: 2 * metre }, across: Span { start: 0, end: 500 } }
+
+  expect parse("defect D on R along 1m..2m across 0mm..0.5mm  hole, felt #2 ")
+    == :defect(NewDefect { name: "D", reel: "R", area, note: "hole, felt #2" })
+  expect parse("defect D on R along 1m..2m across 0mm..0.5mm")
+    == :defect(NewDefect { name: "D", reel: "R", area, note: "" })
+}
+
+test "each operation is a run of the winder" {
+  all_of_a = Feed { name: "A" }
+  some_of_b = Feed { name: "B", length: 5 * metre }
+  onto_c = Lane { target: :roll("C") }
+  expect parse("rewind A into C") == run([all_of_a], [onto_c])
+  expect parse("cut B 5m into C") == run([some_of_b], [onto_c])
+  expect parse("splice A+B 5m into C") == run([all_of_a, some_of_b], [onto_c])
+  expect parse("scrap A") == run([all_of_a], [Lane { target: :waste }])
+  expect parse("scrap B 5m") == run([some_of_b], [Lane { target: :waste }])
+  expect parse("slit B 5m + A into waste 1mm, C rest")
+    == run([some_of_b, all_of_a], [Lane { target: :waste, width: millimetre }, onto_c])
+}
+
+test "a malformed record says what was expected" {
+  expect reason("unwind A")
+    == "expected reel, defect, rewind, cut, splice, slit or scrap, but found 'unwind'"
+  expect reason("reel R width 1m") == "expected 'length', but found 'width'"
+  expect reason("reel R length 0m width 1m")
+    == "expected a length above zero, such as 1200.5m, but found '0m'"
+  expect reason("cut A 5,000m into B")
+    == "expected a length above zero, such as 1200.5m, but found '5'"
+  expect reason("rewind A 5m into B") == "expected 'into', but found '5m'"
+  expect reason("rewind A into") == "expected a name for the new roll, but the record ends"
+  expect reason("rewind A into waste") == "expected a name for the new roll, but found 'waste'"
+  expect reason("rewind A into B, C") == "expected the end of the record, but found ','"
+  expect reason("splice A into B") == "expected '+' and another roll to splice on, but found 'into'"
+  expect reason("slit A into B rest, C rest") == "only one lane can take the rest of the width"
+  expect reason("slit A into B, C rest")
+    == "expected 'rest' or a width above zero, such as 2400mm, but found ','"
+}
+
+test "a defect needs a size in both directions" {
+  expect reason("defect D on R along 2m across 0m..1m")
+    == "expected a range such as 10m..12.5m or 400mm..450mm, but found '2m'"
+  range = each("2m..2m", "2m..1m")
+  expect reason("defect D on R along 0m..1m across {range}")
+    == "expected a range that ends above its start, but found '{range}'"
+}
+
+test "text that couldn't be printed safely is refused" {
+  expect reason([0xff]) == "the line isn't UTF-8"
+  expect reason("scrap A\u{1b}[2J") == "the line has a control character"
+}
