@@ -8,7 +8,7 @@ import ./windings { Spot, Stretch, Winding, origin, total_length }
 // A rectangle on a reel or a roll.
 pub data Area { along: Span, across: Span }
 
-pub data Defect { name: Text, line: Int, area: Area, note: Text }
+pub data Defect { name: Text, area: Area, note: Text }
 
 // A reel as the paper machine made it.
 pub data Reel { name: Text, area: Area, defects: List<Defect> = [] }

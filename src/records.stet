@@ -10,7 +10,8 @@ pub data NewDefect { name: Text, reel: Text, area: Area, note: Text }
 
 // Every operation is one run of a winder. The feeds are unwound one after another, spliced, and
 // wound onto a new core for each lane. So the paper is turned once, however much is done to it.
-pub data Run { feeds: List<Feed>, lanes: List<Lane> } where feeds.size > 0 and lanes.size > 0
+pub data Run { feeds: List<Feed>, lanes: List<Lane> }
+  where feeds.size > 0 and lanes.size > 0 and lanes.count(lane => lane.width is none) <= 1
 
 // With no length, a feed is all that's left on its core.
 pub data Feed { name: Text, length: Extent? = none }

@@ -1,0 +1,160 @@
+// All the paper that the log has spoken of so far, and the rules for changing it.
+import ./defects { Area, Defect, Reel }
+import ./lengths { Extent, Span }
+import ./records { Feed, Lane, NewDefect, NewReel, Record, Run, Target }
+import ./rejections { Rejection }
+import ./windings { Winding }
+
+pub type Kind = reel(Size) | roll(Text) | waste
+
+// Where some paper is: still on its reel, on a roll or in the waste. A piece that's been used up
+// stays here with an empty winding, so that a later record can be told when that happened.
+pub data Piece { kind: Kind, made_on: Int, last_unwound_on: Int? = none, winding: Winding }
+
+pub type Mill {
+  pub readonly reels: List<Reel> = [],
+  pub readonly pieces: List<Piece> = [],
+  piece_by_name: Map<Text, Size> = Map(),
+  defect_lines: Map<(Size, Text), Int> = Map(),
+}
+
+pub fn Mill.new() -> Mill { Mill {} }
+
+pub fn Mill.apply(edit self, record: Record, line: Int) {
+  match record {
+    :reel(reel) => @add_reel(reel, line)
+    :defect(defect) => @add_defect(defect, line)
+    :run(run) => @run_winder(run, line)
+  }
+}
+
+fn Mill.add_reel(edit self, reel: NewReel, line: Int) {
+  @check_unused(reel.name)
+  index = @reels.size
+  area = Area {
+    along: Span { start: 0, end: reel.length },
+    across: Span { start: 0, end: reel.width },
+  }
+
+  @piece_by_name[reel.name] = @pieces.size
+  @reels.push(Reel { name: reel.name, area })
+  winding = Winding.of_reel(index, reel.length, reel.width)
+  @pieces.push(Piece { kind: :reel(index), made_on: line, winding })
+}
+
+// A defect may be found long after its reel was used up, so this ignores what's left of the reel.
+fn Mill.add_defect(edit self, defect: NewDefect, line: Int) {
+  piece = @piece_by_name.get(defect.reel) else fail Rejection.unknown_reel(defect.reel)
+  :reel(index) = @pieces[piece].kind else fail Rejection.not_a_reel(defect.reel)
+  if @defect_lines.get((index, defect.name)) is some(earlier) {
+    fail Rejection.defect_repeated(defect.name, earlier)
+  }
+
+  whole = @reels[index].area
+  if defect.area.along.end > whole.along.end or defect.area.across.end > whole.across.end {
+    fail Rejection.off_the_reel(defect.reel, whole)
+  }
+
+  @defect_lines[(index, defect.name)] = line
+  @reels[index].defects.push(Defect { name: defect.name, area: defect.area, note: defect.note })
+}
+
+fn Mill.run_winder(edit self, run: Run, line: Int) {
+  // Everything is checked before any paper moves, so that a rejected record changes nothing.
+  pulls = @plan_pulls(run.feeds, line)
+  width = @pieces[pulls[0].piece].winding.width
+  widths = lane_widths(run.lanes, width)
+  @check_targets(run.lanes, line)
+
+  var wound = Winding.empty(width)
+  for pull in pulls {
+    wound.wind_from(edit @pieces[pull.piece].winding, pull.length)
+    @pieces[pull.piece].last_unwound_on = line
+  }
+
+  var edge = 0
+  for at, lane in run.lanes {
+    winding = wound.lane(Span { start: edge, end: edge + widths[at] })
+    if lane.target is :roll(name) { @piece_by_name[name] = @pieces.size }
+    @pieces.push(Piece { kind: kind_of(lane.target), made_on: line, winding })
+    edge += widths[at]
+  }
+}
+
+fn kind_of(target: Target) -> Kind {
+  match target {
+    :roll(name) => :roll(name)
+    :waste => :waste
+  }
+}
+
+// A feed whose piece has been found, and has that much left.
+data Pull { piece: Size, length: Extent }
+
+fn Mill.plan_pulls(self, feeds: [Feed], line: Int) -> List<Pull> {
+  var pulls = List<Pull>(), total = 0
+  var taken = Map<Size, Int>()  // A record may go back to a roll that it has already fed from.
+  for feed in feeds {
+    index = @piece_by_name.get(feed.name) else fail Rejection.unknown_source(feed.name)
+    piece = @pieces[index]
+    length = match taken.get(index) {
+      some(earlier) => length_to_pull(feed, piece.winding.length - earlier, line)
+      none => length_to_pull(feed, piece.winding.length, piece.last_unwound_on)
+    }
+
+    if pulls.first() is some(first) {
+      width = @pieces[first.piece].winding.width
+      if piece.winding.width != width {
+        fail Rejection.widths_differ(feed.name, piece.winding.width, width)
+      }
+    }
+
+    total = total.checked_add(length) else fail Rejection.too_long_to_count
+    taken.get_or_insert(index, 0) += length
+    pulls.push(Pull { piece: index, length })
+  }
+
+  pulls
+}
+
+fn length_to_pull(feed: Feed, left: Int, last_unwound_on: Int?) -> Extent {
+  if left == 0 {
+    fail Rejection.used_up(feed.name, last_unwound_on else panic("no piece is made empty"))
+  }
+
+  length = feed.length else left
+  if length > left { fail Rejection.too_short(feed.name, left, last_unwound_on) }
+  length
+}
+
+// The lanes have to fill the width exactly, so that a mistyped one can't shift the rest unnoticed.
+fn lane_widths(lanes: [Lane], width: Extent) -> List<Extent> {
+  var spare: Int = width
+  for lane in lanes {
+    given = lane.width else continue
+    if given > spare { fail Rejection.lanes_too_wide(width) }
+    spare -= given
+  }
+
+  has_rest = lanes.any(lane => lane.width is none)
+  if has_rest and spare == 0 { fail Rejection.lanes_too_wide(width) }
+  if not has_rest and spare > 0 { fail Rejection.lanes_too_narrow(width, spare) }
+  lanes.map(lane => lane.width else Extent(spare))
+}
+
+fn Mill.check_targets(self, lanes: [Lane], line: Int) {
+  var names = Set<Text>()
+  for lane in lanes {
+    :roll(name) = lane.target else continue
+    @check_unused(name)
+    if names.has(name) { fail Rejection.name_taken(name, line) }
+    names.add(name)
+  }
+}
+
+// A name is never given again, even once its paper is gone, so that it has just one ancestry.
+fn Mill.check_unused(self, name: Str) {
+  if @piece_by_name.get(name) is some(piece) {
+    fail Rejection.name_taken(name, @pieces[piece].made_on)
+  }
+}

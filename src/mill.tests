@@ -1,0 +1,109 @@
+import ./records
+import ./lengths
+
+// Two reels of one width, and a narrower one, on lines 1 to 3.
+const reels = [
+  "reel R length 100m width 10mm",
+  "reel S length 50m width 10mm",
+  "reel N length 50m width 8mm",
+]
+
+fn Mill.apply_line(edit self, text: Str, line: Int) {
+  @apply(records.parse(text) else panic("the tests have no blank lines"), line)
+}
+
+fn mill_after(lines: [Str]) -> Mill {
+  var mill = Mill.new()
+  for at, text in reels { mill.apply_line(text, at + 1) }
+  for at, text in lines { mill.apply_line(text, at + 4) }
+  mill
+}
+
+fn Mill.stretches_of(self, name: Str) -> List<Text> {
+  @pieces[@piece_by_name.get(name) else panic("no such piece")].winding.stretches.map(stretch => {
+    turn = if stretch.is_reversed { " reversed" } else { "" }
+    "{@reels[stretch.reel].name} {stretch.along.in_metres()} {stretch.across.in_millimetres()}{turn}"
+  })
+}
+
+// Why the last line is rejected. This also checks that it changes nothing.
+fn reason(lines: [Str]) -> Text {
+  before = mill_after(lines[..lines.size - 1])
+  var mill = copy before
+  mill.apply_line(lines[lines.size - 1], lines.size + 3) catch Rejection(rejection) {
+    expect mill == before
+    return rejection.reason()
+  }
+
+  "accepted"
+}
+
+test "a set is spliced, cut and slit with just one turn" {
+  mill = mill_after(["slit S + R 30m into waste 1mm, A rest, B 4mm"])
+  expect mill.stretches_of("A") == ["S 0m..50m 1mm..6mm reversed", "R 70m..100m 1mm..6mm reversed"]
+  expect mill.stretches_of("B")
+    == ["S 0m..50m 6mm..10mm reversed", "R 70m..100m 6mm..10mm reversed"]
+  expect mill.stretches_of("R") == ["R 0m..70m 0mm..10mm"]
+  expect mill.stretches_of("S").is_empty()
+}
+
+test "a record can go back to a roll for different paper" {
+  expect mill_after(["splice R 10m + S 5m + R into A"]).stretches_of("A") == [
+    "R 90m..100m 0mm..10mm reversed",
+    "S 45m..50m 0mm..10mm reversed",
+    "R 0m..90m 0mm..10mm reversed",
+  ]
+}
+
+test "paper can't be used twice" {
+  expect reason(["rewind R into A", "rewind R into B"])
+    == "material used twice: R was used up on line 4"
+  expect reason(["scrap R", "splice S + R into B"])
+    == "material used twice: R was used up on line 4"
+  expect reason(["splice R + R into A"]) == "material used twice: R was used up on line 4"
+  expect reason(["cut R 60m into A", "cut R 40.000001m into B"])
+    == "material used twice: R has only 40m left after line 4"
+  expect reason(["splice R 60m + R 60m into A"])
+    == "material used twice: R has only 40m left after line 4"
+  expect reason(["cut R 60m into A", "cut R 40m into B"]) == "accepted"
+  expect reason(["cut R 101m into A"]) == "R is only 100m long"
+}
+
+test "a record can only cite what's known" {
+  expect reason(["splice R + X into A"]) == "unknown reel or roll X"
+  expect reason(["rewind A into A"]) == "unknown reel or roll A"
+  expect reason(["defect D on r along 0m..1m across 0mm..1mm"]) == "unknown reel r"
+  expect reason(["rewind R into A", "defect D on A along 0m..1m across 0mm..1mm"])
+    == "A is a roll, but a defect is located on its original reel"
+}
+
+test "a name is given once" {
+  expect reason(["reel S length 1m width 1m"]) == "the name S was already given on line 2"
+  expect reason(["rewind R into R"]) == "the name R was already given on line 1"
+  expect reason(["slit R into A 1mm, A rest"]) == "the name A was already given on line 4"
+
+  on_r = "defect D on R along 0m..1m across 0mm..1mm"
+  expect reason([on_r, on_r]) == "this reel's defect D was already logged on line 4"
+  expect reason([on_r, "defect D on S along 0m..1m across 0mm..1mm"]) == "accepted"
+}
+
+test "a defect has to fit on its reel as it was made" {
+  expect reason(["scrap R", "defect D on R along 0m..100m across 0mm..10mm"]) == "accepted"
+  area = each("along 0m..100.001m across 0mm..1mm", "along 0m..1m across 9mm..11mm")
+  expect reason(["defect D on R {area}"])
+    == "the defect doesn't fit on R, which is 100m long and 10mm wide"
+}
+
+test "widths have to match" {
+  expect reason(["splice R + N into A"])
+    == "N is 8mm wide, so it can't be spliced to paper that's 10mm wide"
+  expect reason(["slit R into A 4mm, B 5mm"])
+    == "the lanes leave 1mm of the paper's 10mm unaccounted for (list any trim as waste)"
+  lanes = each("A 4mm, B 7mm", "A 10mm, B rest", "A 9000000000000m, B 9000000000000m")
+  expect reason(["slit R into {lanes}"]) == "the lanes need more than the paper's width of 10mm"
+}
+
+test "a length that would overflow is rejected" {
+  expect reason(["reel H length 9223372036854m width 10mm", "splice H + R into A"])
+    == "the spliced length is over 9223372036854.775807m"
+}
