@@ -29,14 +29,15 @@ const word_ends = ascii_set(" \t,+")
 // Returns none for a blank line or a comment.
 pub fn parse(line: [u8]) -> Record? {
   text = line.utf8() else fail Malformed { reason: "the line isn't UTF-8" }
-  var words = Words { rest: text }
-  if words.peek().is_empty() { return none }
 
-  // Names and notes are printed, so they mustn't be able to drive a terminal.
+  // Names and notes are printed, so they mustn't be able to drive a terminal. Comments are checked
+  // too, since a stray carriage return in one may hide a record.
   if text.chars.any(char => char != '\t' and char.is_unsafe_to_print()) {
     fail Malformed { reason: "the line has a control character" }
   }
 
+  var words = Words { rest: text }
+  if words.peek().is_empty() { return none }
   record = words.record()
   if not words.peek().is_empty() { fail words.expected("the end of the record") }
   record

@@ -67,5 +67,6 @@ test "a defect needs a size in both directions" {
 
 test "text that couldn't be printed safely is refused" {
   expect reason([0xff]) == "the line isn't UTF-8"
-  expect reason("scrap A\u{1b}[2J") == "the line has a control character"
+  expect reason(each("scrap A\u{1b}[2J", "# a comment\rscrap A"))
+    == "the line has a control character"
 }

@@ -1,0 +1,57 @@
+// Follows a log line by line. It goes on past a rejected record, so that one run finds them all.
+import ./mill { Mill }
+import ./records { Record }
+import ./records
+import ./rejections { Rejection }
+
+pub data Problem { line: Int, reason: Text }
+
+pub data RejectedLog { problems: List<Problem> }
+
+pub type Tracer {
+  mill: Mill = Mill.new(),
+  line: Int = 0,
+  problems: List<Problem> = [],
+  never_made: Map<Text, Int> = Map(),  // The names that rejected records gave, with their lines.
+}
+
+pub fn Tracer.new() -> Tracer { Tracer {} }
+
+pub fn Tracer.add_line(edit self, text: [u8]) {
+  @line += 1
+  parsed = records.parse(text) catch malformed {
+    return @problems.push(Problem { line: @line, reason: malformed.reason })
+  }
+
+  record = parsed else return
+  @mill.apply(record, @line) catch rejection {
+    @problems.push(Problem { line: @line, reason: @explain(rejection) })
+    for name in names_given(record) { @never_made[name] = @line }
+  }
+}
+
+// With a record left out, defects could be shown in the wrong places on rolls that look fine. So
+// there's only a mill to report on if every record was accepted.
+pub fn Tracer.finish(take self) -> Mill {
+  if not @problems.is_empty() { fail RejectedLog { problems: @problems } }
+  @mill
+}
+
+// Points from a record that only fails because of an earlier one to that one.
+fn Tracer.explain(self, rejection: Rejection) -> Text {
+  if rejection is :unknown_source(name) | :unknown_reel(name)
+      and @never_made.get(name) is some(line) {
+    return "{rejection.reason()} (line {line}, which would have made it, was rejected)"
+  }
+
+  rejection.reason()
+}
+
+fn names_given(record: Record) -> List<Text> {
+  match record {
+    :reel(reel) => [reel.name]
+    :defect(_) => []
+    :run(run) =>
+      run.lanes.filter_map(lane => if lane.target is :roll(name) { some(name) } else { none })
+  }
+}

@@ -1,0 +1,33 @@
+fn follow(lines: [Str]) -> Mill {
+  var tracer = Tracer.new()
+  for line in lines { tracer.add_line(line) }
+  tracer.finish()
+}
+
+fn problems(lines: [Str]) -> List<Text> {
+  _ = follow(lines) catch rejected {
+    return rejected.problems.map(problem => "{problem.line}: {problem.reason}")
+  }
+
+  []
+}
+
+test "blank lines and comments are counted" {
+  mill = follow(["# Monday", "", "reel R length 5m width 1m", "rewind R into A"])
+  expect mill.pieces.map(piece => piece.made_on) == [3, 4]
+}
+
+test "every rejected record is listed, and those between them still count" {
+  expect problems(["scrap X", "reel R length 5m width 1m", "scrap", "scrap R", "scrap R"]) == [
+    "1: unknown reel or roll X",
+    "3: expected the name of a reel or a roll, but the record ends",
+    "5: material used twice: R was used up on line 4",
+  ]
+}
+
+test "a record that depends on a rejected one points to it" {
+  expect problems(["reel R length 5m width 1m", "cut R 6m into A", "rewind A into B"]) == [
+    "2: R is only 5m long",
+    "3: unknown reel or roll A (line 2, which would have made it, was rejected)",
+  ]
+}
