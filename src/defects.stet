@@ -68,7 +68,8 @@ fn place(area: Area, stretch: Stretch, start: Position) -> Area? {
   Area { along: Span { start: start + offset, end: start + offset + along.size() }, across }
 }
 
-fn marks_on(stretch: Stretch, start: Position, defects: [Defect]) -> List<Mark> {
+// The defects on one stretch, if it begins this far from the core, in the order they were logged.
+pub fn marks_on(stretch: Stretch, start: Position, defects: [Defect]) -> List<Mark> {
   claim every probe: Probe {
     is_marked(result, probe)
       == (is_on(stretch, start, probe)

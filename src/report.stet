@@ -1,0 +1,106 @@
+// Writes what became of the paper: the finished rolls, what's left on reels, and the waste.
+import unicode
+import ./defects { Mark, Reel, locate, marks_on }
+import ./lengths { Span, in_metres, in_millimetres }
+import ./mill { Mill, Piece }
+import ./windings { Winding }
+
+pub fn write(mill: Mill) -> Text {
+  var rolls = List<Text>(), leftovers = List<Text>(), waste = List<List<Text>>()
+  for piece in mill.pieces {
+    if piece.winding.length == 0 { continue }
+    match piece.kind {
+      :roll(name) => rolls.push(describe("Roll {name}", piece, mill.reels))
+      :reel(reel) =>
+        leftovers.push(describe("Left on reel {mill.reels[reel].name}", piece, mill.reels))
+      :waste => waste.append(waste_rows(piece, mill.reels))
+    }
+  }
+
+  var sections = rolls
+  if sections.is_empty() { sections.push("No finished rolls\n") }
+  sections.append(leftovers)
+  if not waste.is_empty() {
+    sections.push(
+      "Waste\n" + indented_table(["line", "reel", "along reel", "across reel", "defects"], waste)
+    )
+  }
+
+  sections.join("\n")
+}
+
+fn describe(title: Str, piece: Piece, reels: [Reel]) -> Text {
+  winding = piece.winding
+  size = "{in_metres(winding.length)} long, {in_millimetres(winding.width)} wide"
+  unwound = if piece.last_unwound_on is some(line) { ", last unwound on line {line}" } else { "" }
+  "{title}: {size}, made on line {piece.made_on}{unwound}\n"
+    + ancestry_table(winding, reels)
+    + defect_table(winding, reels)
+}
+
+fn ancestry_table(winding: Winding, reels: [Reel]) -> Text {
+  var rows = List<List<Text>>(), start = 0
+  for at, stretch in winding.stretches {
+    on_roll = Span { start, end: start + stretch.along.size() }
+    rows.push([
+      "{at + 1}",
+      on_roll.in_metres(),
+      reels[stretch.reel].name,
+      stretch.along.in_metres(),
+      stretch.across.in_millimetres(),
+      if stretch.is_reversed { "reversed" } else { "as made" },
+    ])
+    start = on_roll.end
+  }
+
+  indented_table(["stretch", "from core", "reel", "along reel", "across reel", "direction"], rows)
+}
+
+fn defect_table(winding: Winding, reels: [Reel]) -> Text {
+  marks = locate(winding, reels)
+  if marks.is_empty() { return "  no defects\n" }
+  indented_table(
+    ["defect", "reel", "from core", "from outer end", "across", "extent", "note"],
+    marks.map(mark => defect_row(mark, winding.length, reels[mark.reel])),
+  )
+}
+
+fn defect_row(mark: Mark, roll_length: Int, reel: Reel) -> List<Text> {
+  defect = reel.defects[mark.defect]
+  from_core = mark.area.along
+  from_outer_end = Span { start: roll_length - from_core.end, end: roll_length - from_core.start }
+  [
+    defect.name,
+    reel.name,
+    from_core.in_metres(),
+    from_outer_end.in_metres(),
+    mark.area.across.in_millimetres(),
+    if mark.is_whole(defect) { "whole" } else { "part" },
+    defect.note,
+  ]
+}
+
+// Waste has no core to measure from, so each stretch is only given by its place on its reel.
+fn waste_rows(piece: Piece, reels: [Reel]) -> List<List<Text>> {
+  piece.winding.stretches.map(stretch => {
+    reel = reels[stretch.reel]
+    names = marks_on(stretch, 0, reel.defects).map(mark => {
+      defect = reel.defects[mark.defect]
+      if mark.is_whole(defect) { defect.name } else { "{defect.name} (part)" }
+    })
+
+    row: List<Text> = [
+      "{piece.made_on}",
+      reel.name,
+      stretch.along.in_metres(),
+      stretch.across.in_millimetres(),
+      names.join(", "),
+    ]
+    row
+  })
+}
+
+fn indented_table(take headings: List<Text>, take rows: List<List<Text>>) -> Text {
+  rows.insert(0, headings)
+  unicode.format_table(rows, []).lines().map(line => "  {line.trim_end()}\n").join("")
+}

@@ -1,0 +1,55 @@
+import ./tracer { Tracer }
+
+fn report_of(lines: [Str]) -> Text {
+  var tracer = Tracer.new()
+  for line in lines { tracer.add_line(line) }
+  write(tracer.finish())
+}
+
+test "an empty log has no rolls" { expect report_of([]) == "No finished rolls\n" }
+
+test "a spliced roll lists its stretches and its defects from the core" {
+  expect report_of([
+    "reel R length 100m width 10mm",
+    "reel S length 50m width 10mm",
+    "defect 1 on S along 1m..2.5m across 3mm..4mm a hole",
+    "defect 1 on R along 0m..1m across 0mm..10mm",
+    "splice R + S into A",
+  ]) == """
+    Roll A: 150m long, 10mm wide, made on line 5
+      stretch  from core   reel  along reel  across reel  direction
+      1        0m..100m    R     0m..100m    0mm..10mm    reversed
+      2        100m..150m  S     0m..50m     0mm..10mm    reversed
+      defect  reel  from core     from outer end  across     extent  note
+      1       R     99m..100m     50m..51m        0mm..10mm  whole
+      1       S     147.5m..149m  1m..2.5m        3mm..4mm   whole   a hole
+
+    """
+}
+
+test "leftovers and waste account for the rest of a reel and its defects" {
+  expect report_of([
+    "reel R length 100m width 10mm",
+    "scrap R 10m",
+    "slit R 30m into waste 1mm, A rest",
+    "defect D on R along 55m..62m across 0mm..1mm",
+    "defect E on R along 95m..96m across 0mm..1mm",
+  ]) == """
+    Roll A: 30m long, 9mm wide, made on line 3
+      stretch  from core  reel  along reel  across reel  direction
+      1        0m..30m    R     60m..90m    1mm..10mm    reversed
+      no defects
+
+    Left on reel R: 60m long, 10mm wide, made on line 1, last unwound on line 3
+      stretch  from core  reel  along reel  across reel  direction
+      1        0m..60m    R     0m..60m     0mm..10mm    as made
+      defect  reel  from core  from outer end  across    extent  note
+      D       R     55m..60m   0m..5m          0mm..1mm  part
+
+    Waste
+      line  reel  along reel  across reel  defects
+      2     R     90m..100m   0mm..10mm    E
+      3     R     60m..90m    0mm..1mm     D (part)
+
+    """
+}
