@@ -1,5 +1,4 @@
 import ./records
-import ./lengths
 
 // Two reels of one width, and a narrower one, on lines 1 to 3.
 const reels = [

@@ -53,9 +53,7 @@ fn Words.record(edit self) -> Record {
   if @accept("cut") { return :run(@cut()) }
   if @accept("splice") { return :run(@splice()) }
   if @accept("slit") { return :run(@slit()) }
-  if @accept("scrap") {
-    return :run(Run { feeds: [@feed()], lanes: [Lane { target: :waste }] })
-  }
+  if @accept("scrap") { return :run(@scrap()) }
 
   fail @expected("reel, defect, rewind, cut, splice, slit or scrap")
 }
@@ -104,12 +102,20 @@ fn Words.slit(edit self) -> Run {
     fail Malformed { reason: "only one lane can take the rest of the width" }
   }
 
+  // allow(slow-guard): it's one pass over one record's lanes.
   Run { feeds, lanes }
 }
 
+fn Words.scrap(edit self) -> Run { one_lane([@feed()], :waste) }
+
 fn Words.into_one_roll(edit self, take feeds: List<Feed>) -> Run {
   @require_word("into")
-  Run { feeds, lanes: [Lane { target: :roll(@name("a name for the new roll")) }] }
+  one_lane(feeds, :roll(@name("a name for the new roll")))
+}
+
+fn one_lane(take feeds: List<Feed>, take target: Target) -> Run {
+  // allow(slow-guard): there's just one lane to count.
+  Run { feeds, lanes: [Lane { target }] }
 }
 
 fn Words.feeds(edit self) -> List<Feed> {
