@@ -1,0 +1,265 @@
+// Compares whole reports with those of a slow model, which shares no code with the program. It
+// keeps every metre by millimetre cell of paper, and moves them a row at a time as a winder would.
+import ./report
+import ./tracer { Tracer }
+
+type Small = Int where 0 <= it <= 7
+
+// A length of 0 takes all that's left.
+data Pick { roll: Small, length: Small }
+
+type Step =
+  | reel(length: Small, is_narrow: Bool)
+  | defect(reel: Small, along: Small, length: Small, across: Small, width: Small)
+  | wind(Pick)
+  | splice(Pick, Pick)
+  | slit(Pick, more: Pick?, knife: Small, is_front_waste: Bool)
+  | scrap(Pick)
+  | reuse(roll: Small)
+
+// One metre of a roll. Rows that have never been cut apart have the same `history`.
+data Row { reel: Text, along: Int, across: List<Int>, is_reversed: Bool, history: Text }
+
+// The rows run from the core outward. Waste has no name.
+data Roll { name: Text, is_reel: Bool, line: Int, unwound: Text = "", rows: List<Row> }
+data ReelSize { name: Text, length: Int, width: Int }
+data Flaw { name: Text, reel: Text, along: List<Int>, across: List<Int> }
+
+type Model { reels: List<ReelSize> = [], rolls: List<Roll> = [], flaws: List<Flaw> = [] }
+
+fn count_from(start: Int, size: Int) -> List<Int> { List.filled_by(size, at => start + at) }
+
+// Takes a step, and returns its record and whether that should be accepted.
+fn Model.take_step(edit self, step: Step, line: Int) -> (Text, Bool) {
+  name = "P{line}"
+  match step {
+    :reel(length, is_narrow) => @make_reel(name, 6 + length, if is_narrow { 3 } else { 6 }, line)
+    :defect(index, along, length, across, width) => {
+      reel = @reels[index % @reels.size]
+      (end, edge) = (along + length + 1, across / 2 + width / 2 + 1)
+      fits = end <= reel.length and edge <= reel.width
+      flaw = Flaw {
+        name,
+        reel: reel.name,
+        along: count_from(along, length + 1),
+        across: count_from(across / 2, width / 2 + 1),
+      }
+
+      (
+        "defect {name} on {reel.name} along {along}m..{end}m across {across / 2}mm..{edge}mm",
+        @log_flaw(flaw, fits),
+      )
+    }
+    :wind(pick) => {
+      (feed, rows) = @unwind([pick], line)
+      verb = if pick.length == 0 { "rewind" } else { "cut" }
+      ("{verb} {feed} into {name}", @keep(name, rows, line))
+    }
+    :splice(first, second) => {
+      (feeds, rows) = @unwind([first, second], line)
+      ("splice {feeds} into {name}", @keep(name, rows, line))
+    }
+    :slit(first, more, knife, is_front_waste) => {
+      var picks: List<Pick> = [first]
+      if more is some(second) { picks.push(second) }
+      @slit(picks, 1 + knife % 3, if is_front_waste { "" } else { "F{line}" }, line)
+    }
+    :scrap(pick) => {
+      (feed, rows) = @unwind([pick], line)
+      ("scrap {feed}", @keep("", rows, line))
+    }
+    :reuse(index) => {
+      gone = @rolls.filter(roll => roll.rows.is_empty())
+      ("rewind {gone.get(index)?.name else "nothing"} into {name}", false)
+    }
+  }
+}
+
+fn Model.make_reel(edit self, name: Str, length: Int, width: Int, line: Int) -> (Text, Bool) {
+  rows = count_from(0, length).map(along => Row {
+    reel: name,
+    along,
+    across: count_from(0, width),
+    is_reversed: false,
+    history: "",
+  })
+
+  @reels.push(ReelSize { name, length, width })
+  @rolls.push(Roll { name, is_reel: true, line, rows })
+  ("reel {name} length {length}m width {width}mm", true)
+}
+
+fn Model.log_flaw(edit self, flaw: Flaw, fits: Bool) -> Bool {
+  @flaws.push(flaw)
+  fits
+}
+
+// Returns the feeds as a record gives them, and the rows in the order that they come off, or none
+// if that's impossible.
+fn Model.unwind(edit self, picks: [Pick], line: Int) -> (Text, List<Row>?) {
+  live = count_from(0, @rolls.size).filter(at => @rolls[at].name != "" and @rolls[at].rows.size > 0)
+  if live.is_empty() { return (picks.map(_ => "nothing 1m").join(" + "), none) }
+
+  var feeds = List<Text>(), rows = List<Row>(), is_possible = true
+  for at, pick in picks {
+    edit roll = @rolls[live[live.size - 1 - pick.roll % live.size]]
+    feeds.push(if pick.length == 0 { roll.name } else { "{roll.name} {pick.length}m" })
+    roll.unwound = ", last unwound on line {line}"
+    if roll.rows.is_empty() or pick.length > roll.rows.size { is_possible = false }
+    count = if pick.length == 0 { roll.rows.size } else { pick.length }
+    for _ in 0..count {
+      row = roll.rows.pop() else break
+      rows.push(Row { ..row, is_reversed: not row.is_reversed, history: "{row.history}/{at}" })
+    }
+  }
+
+  is_even = rows.all(row => row.across.size == rows[0].across.size)
+  (feeds.join(" + "), if is_possible and is_even { some(rows) } else { none })
+}
+
+fn Model.keep(edit self, name: Str, wound: List<Row>?, line: Int) -> Bool {
+  rows = wound else return false
+  @rolls.push(Roll { name, is_reel: false, line, rows })
+  true
+}
+
+fn Model.slit(edit self, picks: [Pick], knife: Int, front: Str, line: Int) -> (Text, Bool) {
+  (feeds, wound) = @unwind(picks, line)
+  record = "slit {feeds} into {if front == "" { "waste" } else { front }} {knife}mm, B{line} rest"
+  rows = wound else return (record, false)
+  if knife >= rows[0].across.size { return (record, false) }
+  _ = @keep(front, rows.map(row => Row { ..row, across: row.across[..knife] }), line)
+  _ = @keep("B{line}", rows.map(row => Row { ..row, across: row.across[knife..] }), line)
+  (record, true)
+}
+
+fn range_of(cells: [Int], unit: Str) -> Text {
+  "{cells.min() else panic("no cells")}{unit}..{(cells.max() else panic("no cells")) + 1}{unit}"
+}
+
+// The row numbers between each splice and the next.
+fn Roll.stretches(self) -> List<List<Int>> {
+  var stretches = List<List<Int>>()
+  for at, row in @rows {
+    if at == 0 or row.history != @rows[at - 1].history { stretches.push([]) }
+    stretches[stretches.size - 1].push(at)
+  }
+
+  stretches
+}
+
+fn Roll.source_of(self, stretch: [Int]) -> Text {
+  row = @rows[stretch[0]]
+  "{row.reel} {range_of(stretch.map(at => @rows[at].along), "m")} {range_of(row.across, "mm")}"
+}
+
+// The cells of a stretch that show a flaw.
+data Sighting { flaw: Flaw, rows: List<Int>, columns: List<Int> }
+
+fn Sighting.is_whole(self) -> Bool {
+  @rows.size * @columns.size == @flaw.along.size * @flaw.across.size
+}
+
+fn Model.inspect(self, roll: Roll, stretch: [Int]) -> List<Sighting> {
+  first = roll.rows[stretch[0]]
+  @flaws
+    .filter(flaw => flaw.reel == first.reel)
+    .map(flaw => Sighting {
+      flaw,
+      rows: stretch.filter(at => flaw.along.has(roll.rows[at].along)),
+      columns: count_from(0, first.across.size).filter(at => flaw.across.has(first.across[at])),
+    })
+    .filter(seen => seen.rows.size > 0 and seen.columns.size > 0)
+}
+
+fn Model.describe(self, title: Str, roll: Roll) -> List<Text> {
+  size = "{roll.rows.size}m long, {roll.rows[0].across.size}mm wide"
+  var lines: List<Text> = [
+    "{title} {roll.name}: {size}, made on line {roll.line}{roll.unwound}",
+    "stretch from core reel along reel across reel direction",
+  ]
+
+  var sightings = List<Sighting>()
+  for at, stretch in roll.stretches() {
+    direction = if roll.rows[stretch[0]].is_reversed { "reversed" } else { "as made" }
+    lines.push("{at + 1} {range_of(stretch, "m")} {roll.source_of(stretch)} {direction}")
+    sightings.append(@inspect(roll, stretch))
+  }
+
+  lines.push(
+    if sightings.is_empty() {
+      "no defects"
+    } else {
+      "defect reel from core from outer end across extent note"
+    }
+  )
+  for seen in sightings.sorted_by(each_one => (each_one.rows[0], each_one.columns[0])) {
+    from_outside = range_of(seen.rows.map(at => roll.rows.size - 1 - at), "m")
+    place = "{range_of(seen.rows, "m")} {from_outside} {range_of(seen.columns, "mm")}"
+    lines.push(
+      "{seen.flaw.name} {seen.flaw.reel} {place} {if seen.is_whole() { "whole" } else { "part" }}"
+    )
+  }
+
+  lines
+}
+
+fn Model.report_lines(self) -> List<Text> {
+  held = @rolls.filter(roll => roll.rows.size > 0)
+  var lines = held
+    .filter(roll => not roll.is_reel and roll.name != "")
+    .flat_map(roll => @describe("Roll", roll))
+  if lines.is_empty() { lines.push("No finished rolls") }
+  for roll in held {
+    if roll.is_reel { lines.append(@describe("Left on reel", roll)) }
+  }
+
+  waste = held.filter(roll => roll.name == "")
+  if waste.size > 0 {
+    lines.append(["Waste", "line reel along reel across reel defects"])
+  }
+
+  for roll in waste {
+    for stretch in roll.stretches() {
+      names = @inspect(roll, stretch)
+        .map(seen => seen.flaw.name + if seen.is_whole() { "" } else { " (part)" })
+      lines.push("{roll.line} {roll.source_of(stretch)} {names.join(", ")}".trim_end())
+    }
+  }
+
+  lines
+}
+
+// The program's report without its layout, or else the lines that it rejects.
+fn outcome(log: [Text]) -> List<Text> {
+  var tracer = Tracer.new()
+  for line in log { tracer.add_line(line) }
+  mill = tracer.finish() catch rejected {
+    return rejected.problems.map(problem => "rejected {problem.line}")
+  }
+
+  report.write(mill).lines().filter(line => line != "").map(line => line.words().list().join(" "))
+}
+
+// Every log begins with two reels and a defect on each, so that even a short one has something to
+// do.
+const opening: List<Step> = [
+  :reel(4, false),
+  :reel(2, false),
+  :defect(0, 3, 4, 2, 4),
+  :defect(1, 5, 1, 0, 7),
+]
+
+test "the report and the rejected lines match a model that moves every cell" (steps: List<Step>) {
+  var model = Model {}, log = List<Text>(), accepted = List<Text>(), rejected = List<Text>()
+  for at, step in opening + steps {
+    var next = copy model
+    (record, is_accepted) = next.take_step(step, at + 1)
+    log.push(record)
+    accepted.push(if is_accepted { record } else { "" })
+    if is_accepted { model = next } else { rejected.push("rejected {at + 1}") }
+  }
+
+  expect outcome(accepted) == model.report_lines()
+  if not rejected.is_empty() { expect outcome(log) == rejected }
+}
