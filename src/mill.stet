@@ -3,7 +3,7 @@ import ./defects { Area, Defect, Reel }
 import ./lengths { Extent, Span }
 import ./records { Feed, Lane, NewDefect, NewReel, Record, Run, Target }
 import ./rejections { Rejection }
-import ./windings { Winding }
+import ./windings { Spot, Winding, copies }
 
 pub type Kind = reel(Size) | roll(Text) | waste
 
@@ -16,6 +16,18 @@ pub type Mill {
   pub readonly pieces: List<Piece> = [],
   piece_by_name: Map<Text, Size> = Map(),
   defect_lines: Map<(Size, Text), Int> = Map(),
+}
+  // Every spot of every reel is in exactly one place, and there's no other paper.
+  claim every spot: Spot {
+    copies_in(@pieces, spot) == if was_made(@reels, spot) { 1 } else { 0 }
+  }
+
+spec fn copies_in(pieces: [Piece], spot: Spot) -> Int {
+  pieces.sum(piece => copies(piece.winding.stretches, spot))
+}
+
+spec fn was_made(reels: [Reel], spot: Spot) -> Bool {
+  0 <= spot.reel < reels.size and reels[spot.reel].area.covers(spot.along, spot.across)
 }
 
 pub fn Mill.new() -> Mill { Mill {} }
@@ -66,19 +78,28 @@ fn Mill.run_winder(edit self, run: Run, line: Int) {
   widths = lane_widths(run.lanes, width)
   @check_targets(run.lanes, line)
 
-  var wound = Winding.empty(width)
-  for pull in pulls {
-    wound.wind_from(edit @pieces[pull.piece].winding, pull.length)
-    @pieces[pull.piece].last_unwound_on = line
+  windings = unwind(edit @pieces, pulls, width, line).slit(widths)
+  for at, winding in take windings {
+    target = run.lanes[at].target
+    if target is :roll(name) { @piece_by_name[name] = @pieces.size }
+    @pieces.push(Piece { kind: kind_of(target), made_on: line, winding })
+  }
+}
+
+// Splices the pulls together, in order, on a new core.
+fn unwind(edit pieces: List<Piece>, pulls: [Pull], width: Extent, line: Int) -> Winding {
+  claim result.width == width
+  claim every spot: Spot {
+    copies_in(pieces, spot) + copies(result.stretches, spot) == copies_in(old pieces, spot)
   }
 
-  var edge = 0
-  for at, lane in run.lanes {
-    winding = wound.lane(Span { start: edge, end: edge + widths[at] })
-    if lane.target is :roll(name) { @piece_by_name[name] = @pieces.size }
-    @pieces.push(Piece { kind: kind_of(lane.target), made_on: line, winding })
-    edge += widths[at]
+  var wound = Winding.empty(width)
+  for pull in pulls {
+    wound.wind_from(edit pieces[pull.piece].winding, pull.length)
+    pieces[pull.piece].last_unwound_on = line
   }
+
+  wound
 }
 
 fn kind_of(target: Target) -> Kind {
@@ -129,8 +150,14 @@ fn length_to_pull(feed: Feed, left: Int, last_unwound_on: Int?) -> Extent {
 
 // The lanes have to fill the width exactly, so that a mistyped one can't shift the rest unnoticed.
 fn lane_widths(lanes: [Lane], width: Extent) -> List<Extent> {
+  proved require lanes.count(lane => lane.width is none) <= 1
+
+  claim if succeeds { result.size == lanes.size and result.sum() == width }
+
   var spare: Int = width
-  for lane in lanes {
+  for at, lane in lanes {
+    invariant 0 <= spare and spare + lanes[..at].sum(done => done.width else 0) == width
+
     given = lane.width else continue
     if given > spare { fail Rejection.lanes_too_wide(width) }
     spare -= given
@@ -139,7 +166,13 @@ fn lane_widths(lanes: [Lane], width: Extent) -> List<Extent> {
   has_rest = lanes.any(lane => lane.width is none)
   if has_rest and spare == 0 { fail Rejection.lanes_too_wide(width) }
   if not has_rest and spare > 0 { fail Rejection.lanes_too_narrow(width, spare) }
+  proof rest_adds_up(lanes, spare)
   lanes.map(lane => lane.width else Extent(spare))
+}
+
+proof fn rest_adds_up(lanes: [Lane], rest: Int) {
+  claim lanes.sum(lane => lane.width else rest)
+    == lanes.sum(lane => lane.width else 0) + rest * lanes.count(lane => lane.width is none)
 }
 
 fn Mill.check_targets(self, lanes: [Lane], line: Int) {

@@ -49,6 +49,22 @@ pub spec fn origin(stretches: [Stretch], along: Int, across: Int) -> Spot? {
   }
 }
 
+pub spec fn Stretch.holds(self, spot: Spot) -> Bool {
+  spot.reel == @reel
+    and @along.start <= spot.along < @along.end
+    and @across.start <= spot.across < @across.end
+}
+
+// How many times a spot appears in these stretches.
+pub spec fn copies(stretches: [Stretch], spot: Spot) -> Int {
+  stretches.count(stretch => stretch.holds(spot))
+}
+
+// The same, but only between the front edge and a knife.
+pub spec fn copies_before(stretches: [Stretch], spot: Spot, knife: Int) -> Int {
+  stretches.count(stretch => stretch.holds(spot) and spot.across - stretch.across.start < knife)
+}
+
 pub fn Winding.empty(width: Extent) -> Winding { Winding { width, length: 0, stretches: [] } }
 
 pub fn Winding.of_reel(reel: Size, length: Extent, width: Extent) -> Winding {
@@ -107,6 +123,12 @@ pub fn Winding.wind_from(edit self, edit source: Winding, length: Extent) {
     every across: Int {
       origin(source.stretches, along, across) == origin(old source.stretches, along, across)
     }
+  }
+
+  // No paper is made or lost.
+  claim every spot: Spot {
+    copies(@stretches, spot) + copies(source.stretches, spot)
+      == copies(old @stretches, spot) + copies(old source.stretches, spot)
   }
 
   var wanted: Int = length
@@ -194,6 +216,12 @@ pub fn Winding.lane(self, between: Span) -> Winding {
     }
   }
 
+  claim every spot: Spot {
+    copies(result.stretches, spot)
+      == copies_before(@stretches, spot, between.end)
+        - copies_before(@stretches, spot, between.start)
+  }
+
   var lane = Winding.empty(between.size())
   for at, stretch in @stretches {
     invariant lane.width == between.size() and lane.length == total_length(@stretches[..at])
@@ -208,6 +236,31 @@ pub fn Winding.lane(self, between: Span) -> Winding {
   }
 
   lane
+}
+
+// Divides the paper into lanes of these widths, from the front edge.
+pub fn Winding.slit(self, widths: [Extent]) -> List<Winding> {
+  proved require widths.sum() == @width
+
+  claim result.size == widths.size
+
+  // No paper is made or lost.
+  claim every spot: Spot {
+    result.sum(lane => copies(lane.stretches, spot)) == copies(@stretches, spot)
+  }
+
+  var lanes = List<Winding>(), edge = 0
+  for at, width in widths {
+    invariant edge == widths[..at].sum() and lanes.size == at
+    invariant every spot: Spot {
+      lanes.sum(lane => copies(lane.stretches, spot)) == copies_before(@stretches, spot, edge)
+    }
+
+    lanes.push(@lane(Span { start: edge, end: edge + width }))
+    edge += width
+  }
+
+  lanes
 }
 
 fn Stretch.narrowed(self, between: Span) -> Stretch {
