@@ -32,7 +32,30 @@ spec fn was_made(reels: [Reel], spot: Spot) -> Bool {
 
 pub fn Mill.new() -> Mill { Mill {} }
 
+// Whether a feed names a reel or a roll that still has the paper that it asks for.
+spec fn Mill.can_supply(self, feed: Feed) -> Bool {
+  @piece_by_name.get(feed.name) is some(piece)
+    and piece < @pieces.size
+    and @pieces[piece].winding.length >= (feed.length else 1)
+}
+
+spec fn Mill.has_reel(self, name: Str) -> Bool {
+  @piece_by_name.get(name) is some(piece)
+    and piece < @pieces.size
+    and @pieces[piece].kind is :reel(_)
+}
+
 pub fn Mill.apply(edit self, record: Record, line: Int) {
+  // A record is rejected if it cites something unknown, or asks for paper that's gone.
+  claim if record is :run(run) and any feed in run.feeds { not (old self).can_supply(feed) } {
+    fails
+  }
+
+  claim if record is :defect(defect) and not (old self).has_reel(defect.reel) { fails }
+
+  // A rejected record changes nothing.
+  claim if fails { identical(self, old self) }
+
   match record {
     :reel(reel) => @add_reel(reel, line)
     :defect(defect) => @add_defect(defect, line)
@@ -113,9 +136,16 @@ fn kind_of(target: Target) -> Kind {
 data Pull { piece: Size, length: Extent }
 
 fn Mill.plan_pulls(self, feeds: [Feed], line: Int) -> List<Pull> {
+  claim if succeeds {
+    every feed in feeds { @can_supply(feed) }
+  }
+
   var pulls = List<Pull>(), total = 0
   var taken = Map<Size, Int>()  // A record may go back to a roll that it has already fed from.
-  for feed in feeds {
+  for at, feed in feeds {
+    invariant every done in feeds[..at] { @can_supply(done) }
+    invariant every _, amount in taken { amount >= 0 }
+
     index = @piece_by_name.get(feed.name) else fail Rejection.unknown_source(feed.name)
     piece = @pieces[index]
     length = match taken.get(index) {
