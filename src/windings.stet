@@ -163,6 +163,10 @@ pub fn Winding.wind_from(edit self, edit source: Winding, length: Extent) {
 
     wanted -= stretch.along.size()
   }
+
+  // Used rolls are kept, so without this a long chain of splices would hold on to quadratic memory.
+  // Waiting until most has been moved keeps small cuts from a long roll cheap.
+  if source.stretches.size <= @stretches.size { source.stretches.shrink_to_fit() }
 }
 
 // Removes the outermost stretch, or just its outer part if it's longer than `max_length`.
