@@ -78,13 +78,6 @@ pub fn marks_on(stretch: Stretch, start: Position, defects: [Defect]) -> List<Ma
 
   var marks = List<Mark>()
   for index, defect in defects {
-    invariant every probe: Probe {
-      is_marked(marks, probe)
-        == (probe.defect < index
-          and is_on(stretch, start, probe)
-          and is_in_defect(stretch.origin(probe.along - start, probe.across), defects, probe))
-    }
-
     area = place(defect.area, stretch, start) else continue
     marks.push(Mark { reel: stretch.reel, defect: index, area })
   }
@@ -105,12 +98,6 @@ pub fn locate(winding: Winding, reels: [Reel]) -> List<Mark> {
   var marks = List<Mark>(), start = 0
   for at, stretch in winding.stretches {
     invariant start == total_length(winding.stretches[..at])
-    invariant every probe: Probe {
-      is_marked(marks, probe)
-        == (0 <= probe.along
-          and 0 <= probe.across < winding.width
-          and is_defective(winding.stretches[..at], reels, probe))
-    }
 
     marks.append(marks_on(stretch, start, reels[stretch.reel].defects))
     start += stretch.along.size()

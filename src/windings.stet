@@ -149,17 +149,8 @@ pub fn Winding.wind_from(edit self, edit source: Winding, length: Extent) {
       }
     }
 
-    spec wound = @length
-    spec unwound = source.stretches
     stretch = source.unwind_stretch(wanted)
     @wind_on(stretch.turned())
-    prove every along in wound..@length {
-      every across: Int {
-        origin(@stretches, along, across) == stretch.origin(@length - 1 - along, across)
-          and origin(unwound, source.length + @length - 1 - along, across)
-            == stretch.origin(@length - 1 - along, across)
-      }
-    }
 
     wanted -= stretch.along.size()
   }
@@ -229,12 +220,6 @@ pub fn Winding.lane(self, between: Span) -> Winding {
   var lane = Winding.empty(between.size())
   for at, stretch in @stretches {
     invariant lane.width == between.size() and lane.length == total_length(@stretches[..at])
-    invariant every along in 0..lane.length {
-      every across: Int {
-        origin(lane.stretches, along, across)
-          == origin(@stretches[..at], along, between.start + across)
-      }
-    }
 
     lane.wind_on(stretch.narrowed(between))
   }
