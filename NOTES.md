@@ -19,3 +19,19 @@
    cut or a slit is on every roll that got part of it, and on no other.
 5. A record that uses paper twice or cites an unknown reel is rejected with its line and the reason,
    and changes nothing.
+
+## Other rules
+- A name is one word with no `,` or `+`, other than `into` and `waste`. Case matters.
+- Reels and rolls share one set of names, and a name is never given twice, even after its paper is gone.
+- A defect's name only has to be unique on its reel. Defects may overlap.
+- A defect has a size in both directions, and fits on its reel. It can't be located on a roll.
+- A defect that only touches a cut or a knife stays on its own side.
+- Cuts and splices use up no paper. Log any loss with `scrap` or a `waste` lane.
+- Stretches are never merged: paper that's cut and spliced together again shows two stretches, and a
+  defect on that splice shows as two parts.
+- A record may name a roll more than once, and takes its next paper each time.
+- Records after a rejected one are checked as if it weren't there. One that cites a roll which a
+  rejected record would have made points to that line, unless that record couldn't be parsed.
+- A line that isn't UTF-8, or has a control character other than a tab, is rejected, even a comment.
+  CR LF and a byte-order mark are accepted.
+- No length can exceed 9223372036854.775807m, the most micrometres that an Int holds.
