@@ -1,3 +1,5 @@
+import tasks
+
 fn follow(lines: [Str]) -> Mill {
   var tracer = Tracer.new()
   for line in lines { tracer.add_line(line) }
@@ -30,4 +32,22 @@ test "a record that depends on a rejected one points to it" {
     "2: R is only 5m long",
     "3: unknown reel or roll A (line 2, which would have made it, was rejected)",
   ]
+}
+
+// Follows a log in a task that's stopped if it needs more than 4 MB, and counts the last roll's
+// stretches.
+fn stretches_in_little_memory(log: [Text]) -> Int {
+  tasks.isolated(limits: tasks.Limits { memory: 4 << 20 }, () => {
+    var tracer = Tracer.new()
+    for line in log { tracer.add_line(line) }
+    mill = tracer.finish()
+    mill.pieces[mill.pieces.size - 1].winding.stretches.size
+  })
+}
+
+// Between them, the used rolls of this chain have held half a million stretches, or some 30 MB.
+test "a long chain of splices doesn't keep the memory of its used rolls" {
+  var log: List<Text> = ["reel R length 9000m width 1m", "cut R 1m into S0"]
+  for at in 0..1000 { log.push("splice S{at} + R 1m into S{at + 1}") }
+  expect stretches_in_little_memory(log) == 1001
 }
