@@ -51,3 +51,22 @@ test "a long chain of splices doesn't keep the memory of its used rolls" {
   for at in 0..1000 { log.push("splice S{at} + R 1m into S{at + 1}") }
   expect stretches_in_little_memory(log) == 1001
 }
+
+// No cut here takes as much as half of what's left, and no roll is ever used up.
+test "a roll that's cut down to a stub doesn't keep the memory of its stretches" {
+  feeds = List.filled(1000, Text("R 1m")).join(" + ")
+  var log: List<Text> = ["reel R length 9000m width 1m", "splice {feeds} into S0"]
+  for at in 0..200 {
+    var left = 1000, parts = List<Text>()
+    while left > 2 {
+      length = (left - 1) / 2
+      log.push("cut S{at} {length}m into S{at}.{left}")
+      parts.push("S{at}.{left}")
+      left -= length
+    }
+
+    log.push("splice {parts.join(" + ")} + R 1m + R 1m into S{at + 1}")
+  }
+
+  expect stretches_in_little_memory(log) == 1000
+}

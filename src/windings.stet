@@ -131,6 +131,7 @@ pub fn Winding.wind_from(edit self, edit source: Winding, length: Extent) {
       == copies(old @stretches, spot) + copies(old source.stretches, spot)
   }
 
+  stretches_before = source.stretches.size
   var wanted: Int = length
   while wanted > 0 {
     invariant 0 <= wanted <= length
@@ -156,8 +157,10 @@ pub fn Winding.wind_from(edit self, edit source: Winding, length: Extent) {
   }
 
   // Used rolls are kept, so without this a long chain of splices would hold on to quadratic memory.
-  // Waiting until most has been moved keeps small cuts from a long roll cheap.
-  if source.stretches.size <= @stretches.size { source.stretches.shrink_to_fit() }
+  // Waiting until the count drops below a power of two keeps small cuts from a long roll cheap.
+  if source.stretches.size.bit_width() < stretches_before.bit_width() {
+    source.stretches.shrink_to_fit()
+  }
 }
 
 // Removes the outermost stretch, or just its outer part if it's longer than `max_length`.
