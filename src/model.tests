@@ -1,9 +1,21 @@
 // Compares whole reports with those of a slow model, which shares no code with the program. It
-// keeps every metre by millimetre cell of paper, and moves them a row at a time as a winder would.
+// divides the paper into cells, keeps every one, and moves them a row at a time as a winder would.
 import ./report
 import ./tracer { Tracer }
 
 type Small = Int where 0 <= it <= 7
+
+// The sides that a cell can have. Sums of them carry into the next unit, and end in zeros or don't.
+table Side       | micrometres: Int {
+  metre          | 1_000_000
+  millimetre     | 1000
+  micrometre     | 1
+  quarter_mm     | 250
+  almost_a_metre | 999_999
+  beyond_a_float | 9_007_199_254_740_993
+}
+
+data Grid { along: Side, across: Side, are_units_swapped: Bool }
 
 // A length of 0 takes all that's left.
 data Pick { roll: Small, length: Small }
@@ -17,7 +29,7 @@ type Step =
   | scrap(Pick)
   | reuse(roll: Small)
 
-// One metre of a roll. Rows that have never been cut apart have the same `history`.
+// One cell's length of a roll. Rows that have never been cut apart have the same `history`.
 data Row { reel: Text, along: Int, across: List<Int>, is_reversed: Bool, history: Text }
 
 // The rows run from the core outward. Waste has no name.
@@ -25,7 +37,32 @@ data Roll { name: Text, is_reel: Bool, line: Int, unwound: Text = "", rows: List
 data ReelSize { name: Text, length: Int, width: Int }
 data Flaw { name: Text, reel: Text, along: List<Int>, across: List<Int> }
 
-type Model { reels: List<ReelSize> = [], rolls: List<Roll> = [], flaws: List<Flaw> = [] }
+type Model {
+  grid: Grid,
+  reels: List<ReelSize> = [],
+  rolls: List<Roll> = [],
+  flaws: List<Flaw> = [],
+}
+
+fn written(micrometres: Int, unit: Str) -> Text {
+  (one, places) = if unit == "m" { (1_000_000, 6) } else { (1000, 3) }
+  var fraction = (micrometres % one).zero_pad(places)
+  while fraction.ends_with("0") { _ = fraction.pop() }
+  "{micrometres / one}{if fraction == "" { "" } else { "." }}{fraction}{unit}"
+}
+
+// A log may give any distance in either unit.
+fn Model.logged_along(self, cells: Int) -> Text {
+  written(cells * @grid.along.micrometres, if @grid.are_units_swapped { "mm" } else { "m" })
+}
+
+fn Model.logged_across(self, cells: Int) -> Text {
+  written(cells * @grid.across.micrometres, if @grid.are_units_swapped { "m" } else { "mm" })
+}
+
+fn Model.shown_along(self, cells: Int) -> Text { written(cells * @grid.along.micrometres, "m") }
+
+fn Model.shown_across(self, cells: Int) -> Text { written(cells * @grid.across.micrometres, "mm") }
 
 fn count_from(start: Int, size: Int) -> List<Int> { List.filled_by(size, at => start + at) }
 
@@ -45,10 +82,9 @@ fn Model.take_step(edit self, step: Step, line: Int) -> (Text, Bool) {
         across: count_from(across / 2, width / 2 + 1),
       }
 
-      (
-        "defect {name} on {reel.name} along {along}m..{end}m across {across / 2}mm..{edge}mm",
-        @log_flaw(flaw, fits),
-      )
+      place = "along {@logged_along(along)}..{@logged_along(end)} "
+        + "across {@logged_across(across / 2)}..{@logged_across(edge)}"
+      ("defect {name} on {reel.name} {place}", @log_flaw(flaw, fits))
     }
     :wind(pick) => {
       (feed, rows) = @unwind([pick], line)
@@ -86,7 +122,7 @@ fn Model.make_reel(edit self, name: Str, length: Int, width: Int, line: Int) -> 
 
   @reels.push(ReelSize { name, length, width })
   @rolls.push(Roll { name, is_reel: true, line, rows })
-  ("reel {name} length {length}m width {width}mm", true)
+  ("reel {name} length {@logged_along(length)} width {@logged_across(width)}", true)
 }
 
 fn Model.log_flaw(edit self, flaw: Flaw, fits: Bool) -> Bool {
@@ -102,8 +138,9 @@ fn Model.unwind(edit self, picks: [Pick], line: Int) -> (Text, List<Row>?) {
 
   var feeds = List<Text>(), rows = List<Row>(), is_possible = true
   for at, pick in picks {
+    length = @logged_along(pick.length)
     edit roll = @rolls[live[live.size - 1 - pick.roll % live.size]]
-    feeds.push(if pick.length == 0 { roll.name } else { "{roll.name} {pick.length}m" })
+    feeds.push(if pick.length == 0 { roll.name } else { "{roll.name} {length}" })
     roll.unwound = ", last unwound on line {line}"
     if roll.rows.is_empty() or pick.length > roll.rows.size { is_possible = false }
     count = if pick.length == 0 { roll.rows.size } else { pick.length }
@@ -125,7 +162,8 @@ fn Model.keep(edit self, name: Str, wound: List<Row>?, line: Int) -> Bool {
 
 fn Model.slit(edit self, picks: [Pick], knife: Int, front: Str, line: Int) -> (Text, Bool) {
   (feeds, wound) = @unwind(picks, line)
-  record = "slit {feeds} into {if front == "" { "waste" } else { front }} {knife}mm, B{line} rest"
+  target = if front == "" { "waste" } else { front }
+  record = "slit {feeds} into {target} {@logged_across(knife)}, B{line} rest"
   rows = wound else return (record, false)
   if knife >= rows[0].across.size { return (record, false) }
   _ = @keep(front, rows.map(row => Row { ..row, across: row.across[..knife] }), line)
@@ -133,8 +171,16 @@ fn Model.slit(edit self, picks: [Pick], knife: Int, front: Str, line: Int) -> (T
   (record, true)
 }
 
-fn range_of(cells: [Int], unit: Str) -> Text {
-  "{cells.min() else panic("no cells")}{unit}..{(cells.max() else panic("no cells")) + 1}{unit}"
+fn ends_of(cells: [Int]) -> List<Int> {
+  [cells.min() else panic("no cells"), (cells.max() else panic("no cells")) + 1]
+}
+
+fn Model.range_along(self, rows: [Int]) -> Text {
+  ends_of(rows).map(end => @shown_along(end)).join("..")
+}
+
+fn Model.range_across(self, columns: [Int]) -> Text {
+  ends_of(columns).map(end => @shown_across(end)).join("..")
 }
 
 // The row numbers between each splice and the next.
@@ -148,9 +194,9 @@ fn Roll.stretches(self) -> List<List<Int>> {
   stretches
 }
 
-fn Roll.source_of(self, stretch: [Int]) -> Text {
-  row = @rows[stretch[0]]
-  "{row.reel} {range_of(stretch.map(at => @rows[at].along), "m")} {range_of(row.across, "mm")}"
+fn Model.source_of(self, roll: Roll, stretch: [Int]) -> Text {
+  row = roll.rows[stretch[0]]
+  "{row.reel} {@range_along(stretch.map(at => roll.rows[at].along))} {@range_across(row.across)}"
 }
 
 // The cells of a stretch that show a flaw.
@@ -173,7 +219,7 @@ fn Model.inspect(self, roll: Roll, stretch: [Int]) -> List<Sighting> {
 }
 
 fn Model.describe(self, title: Str, roll: Roll) -> List<Text> {
-  size = "{roll.rows.size}m long, {roll.rows[0].across.size}mm wide"
+  size = "{@shown_along(roll.rows.size)} long, {@shown_across(roll.rows[0].across.size)} wide"
   var lines: List<Text> = [
     "{title} {roll.name}: {size}, made on line {roll.line}{roll.unwound}",
     "stretch from core reel along reel across reel direction",
@@ -182,7 +228,7 @@ fn Model.describe(self, title: Str, roll: Roll) -> List<Text> {
   var sightings = List<Sighting>()
   for at, stretch in roll.stretches() {
     direction = if roll.rows[stretch[0]].is_reversed { "reversed" } else { "as made" }
-    lines.push("{at + 1} {range_of(stretch, "m")} {roll.source_of(stretch)} {direction}")
+    lines.push("{at + 1} {@range_along(stretch)} {@source_of(roll, stretch)} {direction}")
     sightings.append(@inspect(roll, stretch))
   }
 
@@ -194,8 +240,8 @@ fn Model.describe(self, title: Str, roll: Roll) -> List<Text> {
     }
   )
   for seen in sightings.sorted_by(each_one => (each_one.rows[0], each_one.columns[0])) {
-    from_outside = range_of(seen.rows.map(at => roll.rows.size - 1 - at), "m")
-    place = "{range_of(seen.rows, "m")} {from_outside} {range_of(seen.columns, "mm")}"
+    from_outside = @range_along(seen.rows.map(at => roll.rows.size - 1 - at))
+    place = "{@range_along(seen.rows)} {from_outside} {@range_across(seen.columns)}"
     lines.push(
       "{seen.flaw.name} {seen.flaw.reel} {place} {if seen.is_whole() { "whole" } else { "part" }}"
     )
@@ -223,7 +269,7 @@ fn Model.report_lines(self) -> List<Text> {
     for stretch in roll.stretches() {
       names = @inspect(roll, stretch)
         .map(seen => seen.flaw.name + if seen.is_whole() { "" } else { " (part)" })
-      lines.push("{roll.line} {roll.source_of(stretch)} {names.join(", ")}".trim_end())
+      lines.push("{roll.line} {@source_of(roll, stretch)} {names.join(", ")}".trim_end())
     }
   }
 
@@ -250,8 +296,11 @@ const opening: List<Step> = [
   :defect(1, 5, 1, 0, 7),
 ]
 
-test "the report and the rejected lines match a model that moves every cell" (steps: List<Step>) {
-  var model = Model {}, log = List<Text>(), accepted = List<Text>(), rejected = List<Text>()
+test "the report and the rejected lines match a model that moves every cell" (
+  grid: Grid,
+  steps: List<Step>,
+) {
+  var model = Model { grid }, log = List<Text>(), accepted = List<Text>(), rejected = List<Text>()
   for at, step in opening + steps {
     var next = copy model
     (record, is_accepted) = next.take_step(step, at + 1)
