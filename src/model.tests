@@ -20,12 +20,20 @@ data Grid { along: Side, across: Side, are_units_swapped: Bool }
 // A length of 0 takes all that's left.
 data Pick { roll: Small, length: Small }
 
+// Few records with many feeds or lanes are valid by chance. A careful one is adjusted to fit the
+// paper that's there.
+data Feeds { first: Pick, more: List<Pick>, is_careful: Bool } where more.size <= 4
+data Strip { width: Small, is_waste: Bool }
+
+// `rest` picks the lane that takes the rest of the width, if any does.
+data Lanes { first: Strip, more: List<Strip>, rest: Small?, is_careful: Bool } where more.size <= 4
+
 type Step =
   | reel(length: Small, is_narrow: Bool)
   | defect(reel: Small, along: Small, length: Small, across: Small, width: Small)
   | wind(Pick)
-  | splice(Pick, Pick)
-  | slit(Pick, more: Pick?, knife: Small, is_front_waste: Bool)
+  | splice(Feeds, last: Pick)
+  | slit(Feeds, Lanes)
   | scrap(Pick)
   | reuse(roll: Small)
 
@@ -66,6 +74,8 @@ fn Model.shown_across(self, cells: Int) -> Text { written(cells * @grid.across.m
 
 fn count_from(start: Int, size: Int) -> List<Int> { List.filled_by(size, at => start + at) }
 
+fn Feeds.picks(self) -> List<Pick> { [@first] + @more }
+
 // Takes a step, and returns its record and whether that should be accepted.
 fn Model.take_step(edit self, step: Step, line: Int) -> (Text, Bool) {
   name = "P{line}"
@@ -87,21 +97,17 @@ fn Model.take_step(edit self, step: Step, line: Int) -> (Text, Bool) {
       ("defect {name} on {reel.name} {place}", @log_flaw(flaw, fits))
     }
     :wind(pick) => {
-      (feed, rows) = @unwind([pick], line)
+      (feed, rows) = @unwind([pick], false, line)
       verb = if pick.length == 0 { "rewind" } else { "cut" }
       ("{verb} {feed} into {name}", @keep(name, rows, line))
     }
-    :splice(first, second) => {
-      (feeds, rows) = @unwind([first, second], line)
-      ("splice {feeds} into {name}", @keep(name, rows, line))
+    :splice(feeds, last) => {
+      (listed, rows) = @unwind(feeds.picks() + [last], feeds.is_careful, line)
+      ("splice {listed} into {name}", @keep(name, rows, line))
     }
-    :slit(first, more, knife, is_front_waste) => {
-      var picks: List<Pick> = [first]
-      if more is some(second) { picks.push(second) }
-      @slit(picks, 1 + knife % 3, if is_front_waste { "" } else { "F{line}" }, line)
-    }
+    :slit(feeds, lanes) => @slit(feeds, lanes, line)
     :scrap(pick) => {
-      (feed, rows) = @unwind([pick], line)
+      (feed, rows) = @unwind([pick], false, line)
       ("scrap {feed}", @keep("", rows, line))
     }
     :reuse(index) => {
@@ -132,18 +138,22 @@ fn Model.log_flaw(edit self, flaw: Flaw, fits: Bool) -> Bool {
 
 // Returns the feeds as a record gives them, and the rows in the order that they come off, or none
 // if that's impossible.
-fn Model.unwind(edit self, picks: [Pick], line: Int) -> (Text, List<Row>?) {
+fn Model.unwind(edit self, picks: [Pick], is_careful: Bool, line: Int) -> (Text, List<Row>?) {
   live = count_from(0, @rolls.size).filter(at => @rolls[at].name != "" and @rolls[at].rows.size > 0)
   if live.is_empty() { return (picks.map(_ => "nothing 1m").join(" + "), none) }
 
   var feeds = List<Text>(), rows = List<Row>(), is_possible = true
   for at, pick in picks {
-    length = @logged_along(pick.length)
-    edit roll = @rolls[live[live.size - 1 - pick.roll % live.size]]
-    feeds.push(if pick.length == 0 { roll.name } else { "{roll.name} {length}" })
+    fitting = live.filter(index => @rolls[index].can_follow(rows))
+    choices = if is_careful and not fitting.is_empty() { fitting } else { live }
+    chosen = choices[choices.size - 1 - pick.roll % choices.size]
+    length = if is_careful { min(pick.length, @rolls[chosen].rows.size) } else { pick.length }
+    feeds.push(@rolls[chosen].name + if length == 0 { "" } else { " {@logged_along(length)}" })
+
+    edit roll = @rolls[chosen]
     roll.unwound = ", last unwound on line {line}"
-    if roll.rows.is_empty() or pick.length > roll.rows.size { is_possible = false }
-    count = if pick.length == 0 { roll.rows.size } else { pick.length }
+    if roll.rows.is_empty() or length > roll.rows.size { is_possible = false }
+    count = if length == 0 { roll.rows.size } else { length }
     for _ in 0..count {
       row = roll.rows.pop() else break
       rows.push(Row { ..row, is_reversed: not row.is_reversed, history: "{row.history}/{at}" })
@@ -154,21 +164,50 @@ fn Model.unwind(edit self, picks: [Pick], line: Int) -> (Text, List<Row>?) {
   (feeds.join(" + "), if is_possible and is_even { some(rows) } else { none })
 }
 
+fn Roll.can_follow(self, wound: [Row]) -> Bool {
+  not @rows.is_empty() and wound.all(row => row.across.size == @rows[0].across.size)
+}
+
 fn Model.keep(edit self, name: Str, wound: List<Row>?, line: Int) -> Bool {
   rows = wound else return false
   @rolls.push(Roll { name, is_reel: false, line, rows })
   true
 }
 
-fn Model.slit(edit self, picks: [Pick], knife: Int, front: Str, line: Int) -> (Text, Bool) {
-  (feeds, wound) = @unwind(picks, line)
-  target = if front == "" { "waste" } else { front }
-  record = "slit {feeds} into {target} {@logged_across(knife)}, B{line} rest"
-  rows = wound else return (record, false)
-  if knife >= rows[0].across.size { return (record, false) }
-  _ = @keep(front, rows.map(row => Row { ..row, across: row.across[..knife] }), line)
-  _ = @keep("B{line}", rows.map(row => Row { ..row, across: row.across[knife..] }), line)
-  (record, true)
+// The lanes' widths as they're logged, with none for the rest.
+fn Lanes.widths(self, paper_width: Int) -> List<Int?> {
+  var widths = ([@first] + @more).map(strip => 1 + strip.width % 3)
+  if @is_careful {
+    while widths[..widths.size - 1].sum() >= paper_width { _ = widths.pop() }
+    widths[widths.size - 1] = paper_width - widths[..widths.size - 1].sum()
+  }
+
+  rest = @rest.map(at => at % widths.size)
+  count_from(0, widths.size).map(at => if at == rest { none } else { some(widths[at]) })
+}
+
+fn Model.slit(edit self, feeds: Feeds, lanes: Lanes, line: Int) -> (Text, Bool) {
+  (listed, wound) = @unwind(feeds.picks(), feeds.is_careful, line)
+  rows = wound else []
+  paper_width = rows.first()?.across.size else 6
+  widths = lanes.widths(paper_width)
+  spare = paper_width - widths.sum(width => width else 0)
+  fits = wound is not none and if lanes.rest is none { spare == 0 } else { spare > 0 }
+
+  var logged = List<Text>(), edge = 0
+  for at, width in widths {
+    is_waste = ([lanes.first] + lanes.more)[at].is_waste
+    name: Text = if is_waste { "" } else { "P{line}.{at}" }
+    size = width.map(cells => @logged_across(cells)) else "rest"
+    logged.push("{if is_waste { "waste" } else { name }} {size}")
+    if not fits { continue }
+
+    knife = edge + (width else spare)
+    _ = @keep(name, rows.map(row => Row { ..row, across: row.across[edge..knife] }), line)
+    edge = knife
+  }
+
+  ("slit {listed} into {logged.join(", ")}", fits)
 }
 
 fn ends_of(cells: [Int]) -> List<Int> {
