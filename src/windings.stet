@@ -230,11 +230,23 @@ pub fn Winding.lane(self, between: Span) -> Winding {
   lane
 }
 
+// Whether this is the whole length of the paper that lies this far in from `whole`'s front edge.
+pub spec fn Winding.is_lane_of(self, whole: Winding, edge: Int, width: Int) -> Bool {
+  @width == width and @length == whole.length and every along in 0..@length {
+    every across: Int {
+      origin(@stretches, along, across) == origin(whole.stretches, along, edge + across)
+    }
+  }
+}
+
 // Divides the paper into lanes of these widths, from the front edge.
 pub fn Winding.slit(self, widths: [Extent]) -> List<Winding> {
   proved require widths.sum() == @width
 
   claim result.size == widths.size
+
+  // Each lane has its own width, and begins where the lanes before it end.
+  claim every at, lane in result { lane.is_lane_of(self, widths[..at].sum(), widths[at]) }
 
   // No paper is made or lost.
   claim every spot: Spot {
@@ -244,6 +256,10 @@ pub fn Winding.slit(self, widths: [Extent]) -> List<Winding> {
   var lanes = List<Winding>(), edge = 0
   for at, width in widths {
     invariant edge == widths[..at].sum() and lanes.size == at
+    invariant every done, lane in lanes {
+      lane.is_lane_of(self, widths[..done].sum(), widths[done])
+    }
+
     invariant every spot: Spot {
       lanes.sum(lane => copies(lane.stretches, spot)) == copies_before(@stretches, spot, edge)
     }
