@@ -22,6 +22,25 @@ pub type Mill {
     copies_in(@pieces, spot) == if was_made(@reels, spot) { 1 } else { 0 }
   }
 
+  // A name leads to the piece that the report shows under it, and no two pieces have one name.
+  claim names_match(@piece_by_name, @pieces, @reels)
+
+spec fn names_match(piece_by_name: Map<Text, Size>, pieces: [Piece], reels: [Reel]) -> Bool {
+  (every name, at in piece_by_name { at < pieces.size and name_of(pieces[at].kind, reels) == name })
+    and every at, piece in pieces {
+      piece.kind is :waste
+        or (name_of(piece.kind, reels) is some(name) and piece_by_name.get(name) == at)
+    }
+}
+
+spec fn name_of(kind: Kind, reels: [Reel]) -> Text? {
+  match kind {
+    :reel(reel) => reels.get(reel)?.name
+    :roll(name) => name
+    :waste => none
+  }
+}
+
 spec fn copies_in(pieces: [Piece], spot: Spot) -> Int {
   pieces.sum(piece => copies(piece.winding.stretches, spot))
 }
@@ -103,6 +122,11 @@ fn Mill.run_winder(edit self, run: Run, line: Int) {
 
   windings = unwind(edit @pieces, pulls, width, line).slit(widths)
   for at, winding in take windings {
+    invariant names_match(@piece_by_name, @pieces, @reels)
+    invariant every later in at..run.lanes.size {
+      if run.lanes[later].target is :roll(name) { not @piece_by_name.has(name) }
+    }
+
     target = run.lanes[at].target
     if target is :roll(name) { @piece_by_name[name] = @pieces.size }
     @pieces.push(Piece { kind: kind_of(target), made_on: line, winding })
@@ -112,6 +136,8 @@ fn Mill.run_winder(edit self, run: Run, line: Int) {
 // Splices the pulls together, in order, on a new core.
 fn unwind(edit pieces: List<Piece>, pulls: [Pull], width: Extent, line: Int) -> Winding {
   claim result.width == width
+  claim pieces.size == (old pieces).size
+  claim every at, piece in pieces { piece.kind == (old pieces)[at].kind }
   claim every spot: Spot {
     copies_in(pieces, spot) + copies(result.stretches, spot) == copies_in(old pieces, spot)
   }
@@ -205,9 +231,26 @@ proof fn rest_adds_up(lanes: [Lane], rest: Int) {
     == lanes.sum(lane => lane.width else 0) + rest * lanes.count(lane => lane.width is none)
 }
 
+// Whether each lane is waste, or has a name that no piece and no other lane has.
+spec fn Mill.are_new(self, lanes: [Lane]) -> Bool {
+  every at, lane in lanes {
+    if lane.target is :roll(name) {
+      not @piece_by_name.has(name)
+        and every earlier in 0..at { lanes[earlier].target != lane.target }
+    }
+  }
+}
+
 fn Mill.check_targets(self, lanes: [Lane], line: Int) {
+  claim succeeds == @are_new(lanes)
+
   var names = Set<Text>()
-  for lane in lanes {
+  for at, lane in lanes {
+    invariant @are_new(lanes[..at])
+    invariant every name: Text {
+      names.has(name) == any done in 0..at { lanes[done].target == :roll(name) }
+    }
+
     :roll(name) = lane.target else continue
     @check_unused(name)
     if names.has(name) { fail Rejection.name_taken(name, line) }
