@@ -1,4 +1,6 @@
 // All the paper that the log has spoken of so far, and the rules for changing it.
+part rules
+
 import ./defects { Area, Defect, Reel }
 import ./lengths { Extent, Span }
 import ./records { Feed, Lane, NewDefect, NewReel, Record, Run, Target }
@@ -51,25 +53,10 @@ spec fn was_made(reels: [Reel], spot: Spot) -> Bool {
 
 pub fn Mill.new() -> Mill { Mill {} }
 
-// Whether a feed names a reel or a roll that still has the paper that it asks for.
-spec fn Mill.can_supply(self, feed: Feed) -> Bool {
-  @piece_by_name.get(feed.name) is some(piece)
-    and piece < @pieces.size
-    and @pieces[piece].winding.length >= (feed.length else 1)
-}
-
-spec fn Mill.has_reel(self, name: Str) -> Bool {
-  @piece_by_name.get(name) is some(piece)
-    and piece < @pieces.size
-    and @pieces[piece].kind is :reel(_)
-}
-
 pub fn Mill.apply(edit self, record: Record, line: Int) {
-  // A record is rejected if it cites something unknown, or asks for paper that's gone.
-  claim if record is :run(run) and any feed in run.feeds { not (old self).can_supply(feed) } {
-    fails
-  }
-
+  // A record is rejected if it cites something unknown, or asks for paper that's gone, even if it
+  // was the record's own earlier feeds that took it.
+  claim if record is :run(run) and not (old self).can_supply(run.feeds) { fails }
   claim if record is :defect(defect) and not (old self).has_reel(defect.reel) { fails }
 
   // A rejected record changes nothing.
@@ -162,15 +149,18 @@ fn kind_of(target: Target) -> Kind {
 data Pull { piece: Size, length: Extent }
 
 fn Mill.plan_pulls(self, feeds: [Feed], line: Int) -> List<Pull> {
-  claim if succeeds {
-    every feed in feeds { @can_supply(feed) }
-  }
+  claim if succeeds { @can_supply(feeds) }
 
   var pulls = List<Pull>(), total = 0
   var taken = Map<Size, Int>()  // A record may go back to a roll that it has already fed from.
   for at, feed in feeds {
-    invariant every done in feeds[..at] { @can_supply(done) }
-    invariant every _, amount in taken { amount >= 0 }
+    invariant @can_supply(feeds[..at])
+    invariant every name: Text {
+      @left_after(feeds[..at], name) == match @piece_by_name.get(name) {
+        some(piece) => @pieces[piece].winding.length - (taken.get(piece) else 0)
+        none => 0
+      }
+    }
 
     index = @piece_by_name.get(feed.name) else fail Rejection.unknown_source(feed.name)
     piece = @pieces[index]
@@ -229,16 +219,6 @@ fn lane_widths(lanes: [Lane], width: Extent) -> List<Extent> {
 proof fn rest_adds_up(lanes: [Lane], rest: Int) {
   claim lanes.sum(lane => lane.width else rest)
     == lanes.sum(lane => lane.width else 0) + rest * lanes.count(lane => lane.width is none)
-}
-
-// Whether each lane is waste, or has a name that no piece and no other lane has.
-spec fn Mill.are_new(self, lanes: [Lane]) -> Bool {
-  every at, lane in lanes {
-    if lane.target is :roll(name) {
-      not @piece_by_name.has(name)
-        and every earlier in 0..at { lanes[earlier].target != lane.target }
-    }
-  }
 }
 
 fn Mill.check_targets(self, lanes: [Lane], line: Int) {
