@@ -5,7 +5,7 @@ import ./defects { Area, Defect, Reel }
 import ./lengths { Extent, Span }
 import ./records { Feed, Lane, NewDefect, NewReel, Record, Run, Target }
 import ./rejections { Rejection }
-import ./windings { Spot, Winding, copies }
+import ./windings { Spot, Winding, copies, origin }
 
 pub type Kind = reel(Size) | roll(Text) | waste
 
@@ -59,6 +59,9 @@ pub fn Mill.apply(edit self, record: Record, line: Int) {
   claim if record is :run(run) and not (old self).can_supply(run.feeds) { fails }
   claim if record is :defect(defect) and not (old self).has_reel(defect.reel) { fails }
 
+  // An accepted run turns its paper once, keeps its feeds in order, and moves no other paper.
+  claim if succeeds and record is :run(run) { (old self).is_run_to(run, @pieces) }
+
   // A rejected record changes nothing.
   claim if fails { identical(self, old self) }
 
@@ -101,14 +104,35 @@ fn Mill.add_defect(edit self, defect: NewDefect, line: Int) {
 }
 
 fn Mill.run_winder(edit self, run: Run, line: Int) {
+  claim if succeeds { (old self).is_run_to(run, @pieces) }
+
   // Everything is checked before any paper moves, so that a rejected record changes nothing.
   pulls = @plan_pulls(run.feeds, line)
   width = @pieces[pulls[0].piece].winding.width
   widths = lane_widths(run.lanes, width)
   @check_targets(run.lanes, line)
 
-  windings = unwind(edit @pieces, pulls, width, line).slit(widths)
+  wound = unwind(edit @pieces, pulls, width, line)
+  windings = wound.slit(widths)
+  prove widths == widths_of(run.lanes, (old self).fed_width(run))
+  prove every lane in 0..widths.size { 0 <= widths[..lane].sum() <= width - widths[lane] }
+  prove every lane, winding in windings { (old self).would_wind(run, lane, winding) }
+  spec lanes = windings
   for at, winding in take windings {
+    invariant every spot: Spot {
+      copies_in(@pieces, spot) + lanes[at..].sum(lane => copies(lane.stretches, spot))
+        == copies_in(old @pieces, spot)
+    }
+
+    invariant @pieces.size == (old @pieces).size + at
+    invariant every index, was in old @pieces {
+      (old self).would_leave(run.feeds, was, @pieces[index])
+    }
+
+    invariant every lane in 0..at {
+      (old self).would_make(run, lane, @pieces[(old @pieces).size + lane])
+    }
+
     invariant names_match(@piece_by_name, @pieces, @reels)
     invariant every later in at..run.lanes.size {
       if run.lanes[later].target is :roll(name) { not @piece_by_name.has(name) }
@@ -124,13 +148,32 @@ fn Mill.run_winder(edit self, run: Run, line: Int) {
 fn unwind(edit pieces: List<Piece>, pulls: [Pull], width: Extent, line: Int) -> Winding {
   claim result.width == width
   claim pieces.size == (old pieces).size
-  claim every at, piece in pieces { piece.kind == (old pieces)[at].kind }
+  claim every at, was in old pieces { is_pulled(was, taken_from(pulls, at), pieces[at]) }
+  claim result.length == pulled_length(pulls)
+  claim every along in 0..result.length {
+    every across: Int {
+      origin(result.stretches, along, across) == pulled(old pieces, pulls, along, across)
+    }
+  }
+
   claim every spot: Spot {
     copies_in(pieces, spot) + copies(result.stretches, spot) == copies_in(old pieces, spot)
   }
 
   var wound = Winding.empty(width)
-  for pull in pulls {
+  for at, pull in pulls {
+    invariant pieces.size == (old pieces).size
+    invariant every index, was in old pieces {
+      is_pulled(was, taken_from(pulls[..at], index), pieces[index])
+    }
+
+    invariant wound.length == pulled_length(pulls[..at])
+    invariant every along in 0..wound.length {
+      every across: Int {
+        origin(wound.stretches, along, across) == pulled(old pieces, pulls[..at], along, across)
+      }
+    }
+
     wound.wind_from(edit pieces[pull.piece].winding, pull.length)
     pieces[pull.piece].last_unwound_on = line
   }
@@ -148,19 +191,56 @@ fn kind_of(target: Target) -> Kind {
 // A feed whose piece has been found, and has that much left.
 data Pull { piece: Size, length: Extent }
 
+spec fn pulled_length(pulls: [Pull]) -> Int { pulls.sum(pull => pull.length) }
+
+spec fn taken_from(pulls: [Pull], piece: Int) -> Int {
+  pulls.sum(pull => if pull.piece == piece { pull.length } else { 0 })
+}
+
+// The same as `Mill.comes_off`, for feeds whose pieces have been found.
+spec fn pulled(pieces: [Piece], pulls: [Pull], along: Int, across: Int) -> Spot? {
+  last = pulls.last() else return none
+  earlier = pulls[..pulls.size - 1]
+  depth = along - pulled_length(earlier)
+  if depth < 0 { return pulled(pieces, earlier, along, across) }
+  source = pieces.get(last.piece)?.winding else return none
+  origin(source.stretches, source.length - taken_from(earlier, last.piece) - 1 - depth, across)
+}
+
+spec fn is_pulled(was: Piece, length: Int, now: Piece) -> Bool {
+  now.kind == was.kind
+    and now.made_on == was.made_on
+    and now.winding.length == was.winding.length - length
+    and now.winding.is_inner_part_of(was.winding)
+}
+
+// Whether the pulls take the same paper as the feeds, in the same order.
+spec fn Mill.is_plan(self, pulls: [Pull], feeds: [Feed]) -> Bool {
+  pulls.size == feeds.size
+    and (every at, pull in pulls { @piece_by_name.get(feeds[at].name) == pull.piece })
+    and pulled_length(pulls) == @fed_length(feeds)
+    and (every name, at in @piece_by_name {
+      @left_after(feeds, name) == @pieces[at].winding.length - taken_from(pulls, at)
+    })
+    and (every at, piece in @pieces {
+      if piece.kind is :waste { taken_from(pulls, at) == 0 }
+    })
+    and every along: Int {
+      every across: Int {
+        pulled(@pieces, pulls, along, across) == @comes_off(feeds, along, across)
+      }
+    }
+}
+
 fn Mill.plan_pulls(self, feeds: [Feed], line: Int) -> List<Pull> {
-  claim if succeeds { @can_supply(feeds) }
+  claim if succeeds { @can_supply(feeds) and @is_plan(result, feeds) }
 
   var pulls = List<Pull>(), total = 0
   var taken = Map<Size, Int>()  // A record may go back to a roll that it has already fed from.
   for at, feed in feeds {
     invariant @can_supply(feeds[..at])
-    invariant every name: Text {
-      @left_after(feeds[..at], name) == match @piece_by_name.get(name) {
-        some(piece) => @pieces[piece].winding.length - (taken.get(piece) else 0)
-        none => 0
-      }
-    }
+    invariant @is_plan(pulls, feeds[..at])
+    invariant every piece: Size { (taken.get(piece) else 0) == taken_from(pulls, piece) }
 
     index = @piece_by_name.get(feed.name) else fail Rejection.unknown_source(feed.name)
     piece = @pieces[index]
@@ -199,6 +279,7 @@ fn lane_widths(lanes: [Lane], width: Extent) -> List<Extent> {
   proved require lanes.count(lane => lane.width is none) <= 1
 
   claim if succeeds { result.size == lanes.size and result.sum() == width }
+  claim if succeeds { result == widths_of(lanes, width) }
 
   var spare: Int = width
   for at, lane in lanes {

@@ -25,6 +25,72 @@ spec fn Mill.can_supply(self, feeds: [Feed]) -> Bool {
   every at, feed in feeds { @left_after(feeds[..at], feed.name) >= (feed.length else 1) }
 }
 
+spec fn Mill.fed_length(self, feeds: [Feed]) -> Int {
+  last = feeds.last() else return 0
+  earlier = feeds[..feeds.size - 1]
+  @fed_length(earlier) + (last.length else @left_after(earlier, last.name))
+}
+
+// The spot that comes off the feeds when this much paper has come off before it. They're unwound in
+// the record's order, each from the outside of what's left of it.
+spec fn Mill.comes_off(self, feeds: [Feed], along: Int, across: Int) -> Spot? {
+  last = feeds.last() else return none
+  earlier = feeds[..feeds.size - 1]
+  depth = along - @fed_length(earlier)
+  if depth < 0 { return @comes_off(earlier, along, across) }
+  source = @winding_of(last.name) else return none
+  origin(source.stretches, @left_after(earlier, last.name) - 1 - depth, across)
+}
+
+spec fn Mill.fed_width(self, run: Run) -> Int { @winding_of(run.feeds[0].name)?.width else 0 }
+
+// How wide each lane is, if the paper is this wide.
+spec fn widths_of(lanes: [Lane], width: Int) -> [Int] {
+  rest = width - lanes.sum(lane => lane.width else 0)
+  lanes.map(lane => lane.width else rest)
+}
+
+// Whether this is the paper that a lane of the run should get. What comes off first is at its core.
+spec fn Mill.would_wind(self, run: Run, lane: Int, winding: Winding) -> Bool {
+  widths = widths_of(run.lanes, @fed_width(run))
+  0 <= lane < widths.size
+    and winding.width == widths[lane]
+    and winding.length == @fed_length(run.feeds)
+    and every along in 0..winding.length {
+      every across in 0..winding.width {
+        origin(winding.stretches, along, across)
+          == @comes_off(run.feeds, along, widths[..lane].sum() + across)
+      }
+    }
+}
+
+spec fn Mill.would_make(self, run: Run, lane: Int, piece: Piece) -> Bool {
+  @would_wind(run, lane, piece.winding) and match run.lanes[lane].target {
+    :roll(name) => piece.kind == :roll(name)
+    :waste => piece.kind is :waste
+  }
+}
+
+// Whether a piece has lost just what the feeds take from its outside, and is otherwise as it was.
+spec fn Mill.would_leave(self, feeds: [Feed], was: Piece, now: Piece) -> Bool {
+  length = match name_of(was.kind, @reels) {
+    some(name) => @left_after(feeds, name)
+    none => was.winding.length
+  }
+
+  now.kind == was.kind
+    and now.made_on == was.made_on
+    and now.winding.length == length
+    and now.winding.is_inner_part_of(was.winding)
+}
+
+// Whether `after` has the pieces that the run should leave, and then one for each lane.
+spec fn Mill.is_run_to(self, run: Run, after: [Piece]) -> Bool {
+  after.size == @pieces.size + run.lanes.size
+    and (every at, was in @pieces { @would_leave(run.feeds, was, after[at]) })
+    and every lane in 0..run.lanes.size { @would_make(run, lane, after[@pieces.size + lane]) }
+}
+
 // Whether each lane is waste, or has a name that no piece and no other lane has.
 spec fn Mill.are_new(self, lanes: [Lane]) -> Bool {
   every at, lane in lanes {

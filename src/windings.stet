@@ -97,6 +97,15 @@ fn Stretch.split(self, outer_length: Extent) -> (Stretch, Stretch) {
   if @is_reversed { (high, low) } else { (low, high) }
 }
 
+// Whether this is `whole` with nothing changed, except that some may have come off its outside.
+pub spec fn Winding.is_inner_part_of(self, whole: Winding) -> Bool {
+  @width == whole.width and @length <= whole.length and every along in 0..@length {
+    every across: Int {
+      origin(@stretches, along, across) == origin(whole.stretches, along, across)
+    }
+  }
+}
+
 // Unwinds this much from the outside of `source`, and winds it on over what's already here.
 pub fn Winding.wind_from(edit self, edit source: Winding, length: Extent) {
   require source.width == @width, length <= source.length, length <= Int.max_value() - @length
