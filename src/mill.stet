@@ -26,6 +26,15 @@ pub type Mill {
 
   // A name leads to the piece that the report shows under it, and no two pieces have one name.
   claim names_match(@piece_by_name, @pieces, @reels)
+  claim every number, reel in @reels {
+    @piece_by_name.get(reel.name) is some(at)
+      and at < @pieces.size
+      and @pieces[at].kind is :reel(its)
+      and its == number
+  }
+
+  // Once a defect has been accepted, nothing moves it, changes it or drops it.
+  claim every method { keeps_defects(old @reels, @reels) }
 
 spec fn names_match(piece_by_name: Map<Text, Size>, pieces: [Piece], reels: [Reel]) -> Bool {
   (every name, at in piece_by_name { at < pieces.size and name_of(pieces[at].kind, reels) == name })
@@ -60,7 +69,13 @@ pub fn Mill.apply(edit self, record: Record, line: Int) {
   claim if record is :defect(defect) and not (old self).has_reel(defect.reel) { fails }
 
   // An accepted run turns its paper once, keeps its feeds in order, and moves no other paper.
-  claim if succeeds and record is :run(run) { (old self).is_run_to(run, @pieces) }
+  claim if succeeds and record is :run(run) {
+    (old self).is_run_to(run, @pieces) and @reels == old @reels
+  }
+
+  // An accepted reel or defect is kept just as its record gave it, and nothing else changes.
+  claim if succeeds and record is :reel(reel) { (old self).gains_reel(reel, self) }
+  claim if succeeds and record is :defect(defect) { (old self).gains_defect(defect, self) }
 
   // A rejected record changes nothing.
   claim if fails { identical(self, old self) }

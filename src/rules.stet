@@ -7,12 +7,6 @@ spec fn Mill.winding_of(self, name: Str) -> Winding? {
   @pieces.get(at)?.winding
 }
 
-spec fn Mill.has_reel(self, name: Str) -> Bool {
-  @piece_by_name.get(name) is some(piece)
-    and piece < @pieces.size
-    and @pieces[piece].kind is :reel(_)
-}
-
 // How much paper a name would have left after these feeds. An unknown name has none.
 spec fn Mill.left_after(self, feeds: [Feed], name: Str) -> Int {
   last = feeds.last() else return @winding_of(name)?.length else 0
@@ -99,4 +93,52 @@ spec fn Mill.are_new(self, lanes: [Lane]) -> Bool {
         and every earlier in 0..at { lanes[earlier].target != lane.target }
     }
   }
+}
+
+// Whether `after` has one more reel, with no defects, and a piece that holds all of it in order.
+spec fn Mill.gains_reel(self, reel: NewReel, after: Mill) -> Bool {
+  [.., made] = after.reels else return false
+  [.., piece] = after.pieces else return false
+  after.reels == @reels + [made]
+    and made.name == reel.name
+    and made.area.along == Span { start: 0, end: reel.length }
+    and made.area.across == Span { start: 0, end: reel.width }
+    and made.defects.is_empty()
+    and after.pieces == @pieces + [piece]
+    and piece.kind is :reel(number)
+    and number == @reels.size
+    and piece.winding.length == reel.length
+    and piece.winding.width == reel.width
+    and every along in 0..reel.length {
+      every across in 0..reel.width {
+        origin(piece.winding.stretches, along, across) == Spot { reel: number, along, across }
+      }
+    }
+}
+
+// Whether `after` has the defect as it was logged, once, on the reel that has that name.
+spec fn Mill.gains_defect(self, defect: NewDefect, after: Mill) -> Bool {
+  kept = Defect { name: defect.name, area: defect.area, note: defect.note }
+  after.pieces == @pieces
+    and after.reels.size == @reels.size
+    and (any reel in @reels { reel.name == defect.reel })
+    and every at, was in @reels {
+      after.reels[at].name == was.name
+        and after.reels[at].area == was.area
+        and after.reels[at].defects
+          == if was.name == defect.reel { was.defects + [kept] } else { was.defects }
+    }
+}
+
+// Whether every reel is still there, with every defect that it had, in the same place.
+spec fn keeps_defects(before: [Reel], after: [Reel]) -> Bool {
+  before.size <= after.size and every at, was in before {
+    after[at].name == was.name
+      and after[at].area == was.area
+      and was.defects.is_prefix_of(after[at].defects)
+  }
+}
+
+spec fn Mill.has_reel(self, name: Str) -> Bool {
+  any reel in @reels { reel.name == name }
 }
