@@ -33,6 +33,13 @@ pub type Mill {
       and its == number
   }
 
+  claim every reel: Size {
+    every name: Text {
+      @defect_lines.has((reel, name))
+        == (reel < @reels.size and any defect in @reels[reel].defects { defect.name == name })
+    }
+  }
+
   // Once a defect has been accepted, nothing moves it, changes it or drops it.
   claim every method { keeps_defects(old @reels, @reels) }
 
@@ -67,6 +74,9 @@ pub fn Mill.apply(edit self, record: Record, line: Int) {
   // was the record's own earlier feeds that took it.
   claim if record is :run(run) and not (old self).can_supply(run.feeds) { fails }
   claim if record is :defect(defect) and not (old self).has_reel(defect.reel) { fails }
+
+  // A record is accepted if, and only if, it could have happened.
+  claim succeeds == (old self).allows(record)
 
   // An accepted run turns its paper once, keeps its feeds in order, and moves no other paper.
   claim if succeeds and record is :run(run) {
@@ -119,6 +129,7 @@ fn Mill.add_defect(edit self, defect: NewDefect, line: Int) {
 }
 
 fn Mill.run_winder(edit self, run: Run, line: Int) {
+  claim succeeds == (old self).allows(:run(run))
   claim if succeeds { (old self).is_run_to(run, @pieces) }
 
   // Everything is checked before any paper moves, so that a rejected record changes nothing.
@@ -248,12 +259,16 @@ spec fn Mill.is_plan(self, pulls: [Pull], feeds: [Feed]) -> Bool {
 }
 
 fn Mill.plan_pulls(self, feeds: [Feed], line: Int) -> List<Pull> {
-  claim if succeeds { @can_supply(feeds) and @is_plan(result, feeds) }
+  proved require feeds.size > 0
+
+  claim succeeds == @can_splice(feeds, @winding_of(feeds[0].name)?.width else 0)
+  claim if succeeds { @is_plan(result, feeds) }
 
   var pulls = List<Pull>(), total = 0
   var taken = Map<Size, Int>()  // A record may go back to a roll that it has already fed from.
   for at, feed in feeds {
-    invariant @can_supply(feeds[..at])
+    invariant @can_splice(feeds[..at], @winding_of(feeds[0].name)?.width else 0)
+    invariant total == @fed_length(feeds[..at])
     invariant @is_plan(pulls, feeds[..at])
     invariant every piece: Size { (taken.get(piece) else 0) == taken_from(pulls, piece) }
 
@@ -293,6 +308,7 @@ fn length_to_pull(feed: Feed, left: Int, last_unwound_on: Int?) -> Extent {
 fn lane_widths(lanes: [Lane], width: Extent) -> List<Extent> {
   proved require lanes.count(lane => lane.width is none) <= 1
 
+  claim succeeds == fill(lanes, width)
   claim if succeeds { result.size == lanes.size and result.sum() == width }
   claim if succeeds { result == widths_of(lanes, width) }
 

@@ -142,3 +142,31 @@ spec fn keeps_defects(before: [Reel], after: [Reel]) -> Bool {
 spec fn Mill.has_reel(self, name: Str) -> Bool {
   any reel in @reels { reel.name == name }
 }
+
+// Whether the record could really have happened next.
+spec fn Mill.allows(self, record: Record) -> Bool {
+  match record {
+    :reel(reel) => not @piece_by_name.has(reel.name)
+    :defect(defect) => any reel in @reels { reel.name == defect.reel and is_new_on(defect, reel) }
+    :run(run) => @can_splice(run.feeds, @fed_width(run))
+      and fill(run.lanes, @fed_width(run))
+      and @are_new(run.lanes)
+  }
+}
+
+spec fn is_new_on(defect: NewDefect, reel: Reel) -> Bool {
+  defect.area.along.end <= reel.area.along.end
+    and defect.area.across.end <= reel.area.across.end
+    and every earlier in reel.defects { earlier.name != defect.name }
+}
+
+spec fn Mill.can_splice(self, feeds: [Feed], width: Int) -> Bool {
+  @can_supply(feeds)
+    and (every feed in feeds { @winding_of(feed.name)?.width == width })
+    and @fed_length(feeds) <= Int.max_value()
+}
+
+spec fn fill(lanes: [Lane], width: Int) -> Bool {
+  widths = widths_of(lanes, width)
+  widths.sum() == width and every each in widths { each > 0 }
+}
