@@ -1,5 +1,5 @@
 // All the paper that the log has spoken of so far, and the rules for changing it.
-part rules
+part rewinds, rules
 
 import ./defects { Area, Defect, Reel }
 import ./lengths { Extent, Span }

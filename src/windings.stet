@@ -284,21 +284,3 @@ fn Stretch.narrowed(self, between: Span) -> Stretch {
   edge = @across.start
   Stretch { ..self, across: Span { start: edge + between.start, end: edge + between.end } }
 }
-
-// This is only here for its claim: two full rewinds put every spot back where it was.
-pub fn two_rewinds_change_nothing(take roll: Winding) -> ProofOnly<Bool> {
-  claim result
-
-  spec before = roll.stretches
-  length = Extent.of(roll.length) else return proof_only(true)
-  var once = Winding.empty(roll.width), twice = Winding.empty(roll.width)
-  once.wind_from(edit roll, length)
-  twice.wind_from(edit once, length)
-  proof_only(
-    twice.length == length and every along in 0..length {
-      every across: Int {
-        origin(twice.stretches, along, across) == origin(before, along, across)
-      }
-    }
-  )
-}
