@@ -3,7 +3,7 @@
 // A defect is only ever stored in its reel's own coordinates. Its place on a roll is worked out
 // from the roll's stretches, so no operation has to carry it along, and none can drop it.
 import ./lengths { Position, Span }
-import ./windings { Spot, Stretch, Winding, origin, total_length }
+import ./windings { Spot, Stretch, Winding, copies, origin, total_length }
 
 // A rectangle on a reel or a roll.
 pub data Area { along: Span, across: Span }
@@ -24,12 +24,12 @@ pub spec fn Area.covers(self, along: Int, across: Int) -> Bool {
 // The claims ask, of every place on a roll and every defect, whether the one shows the other.
 spec data Probe { along: Int, across: Int, reel: Int, defect: Int }
 
-spec fn is_marked(marks: [Mark], probe: Probe) -> Bool {
-  any mark in marks {
-    mark.reel == probe.reel
+spec fn times_marked(marks: [Mark], probe: Probe) -> Int {
+  marks.count(
+    mark => mark.reel == probe.reel
       and mark.defect == probe.defect
       and mark.area.covers(probe.along, probe.across)
-  }
+  )
 }
 
 spec fn is_in_defect(spot: Spot, defects: [Defect], probe: Probe) -> Bool {
@@ -71,13 +71,29 @@ fn place(area: Area, stretch: Stretch, start: Position) -> Area? {
 // The defects on one stretch, if it begins this far from the core, in the order they were logged.
 pub fn marks_on(stretch: Stretch, start: Position, defects: [Defect]) -> List<Mark> {
   claim every probe: Probe {
-    is_marked(result, probe)
-      == (is_on(stretch, start, probe)
-        and is_in_defect(stretch.origin(probe.along - start, probe.across), defects, probe))
+    times_marked(result, probe) == Int(
+      is_on(stretch, start, probe)
+        and is_in_defect(stretch.origin(probe.along - start, probe.across), defects, probe)
+    )
   }
+
+  // What a stretch holds of a defect is in one mark, and is never divided between two.
+  claim every at in 1..result.size { result[at - 1].defect < result[at].defect }
 
   var marks = List<Mark>()
   for index, defect in defects {
+    invariant every mark in marks { mark.defect < index }
+    invariant every probe: Probe {
+      times_marked(marks, probe) == Int(
+        is_on(stretch, start, probe)
+          and is_in_defect(
+            stretch.origin(probe.along - start, probe.across),
+            defects[..index],
+            probe,
+          )
+      )
+    }
+
     area = place(defect.area, stretch, start) else continue
     marks.push(Mark { reel: stretch.reel, defect: index, area })
   }
@@ -87,17 +103,25 @@ pub fn marks_on(stretch: Stretch, start: Position, defects: [Defect]) -> List<Ma
 
 // The defects on a winding, from its core outward.
 pub fn locate(winding: Winding, reels: [Reel]) -> List<Mark> {
-  // A defect is marked at a place if, and only if, the paper there came from that defect.
+  // A defect is marked just once at each place whose paper came from it, and at no other place.
   claim every probe: Probe {
-    is_marked(result, probe)
-      == (0 <= probe.along
+    times_marked(result, probe) == Int(
+      0 <= probe.along
         and 0 <= probe.across < winding.width
-        and is_defective(winding.stretches, reels, probe))
+        and is_defective(winding.stretches, reels, probe)
+    )
   }
 
   var marks = List<Mark>(), start = 0
   for at, stretch in winding.stretches {
     invariant start == total_length(winding.stretches[..at])
+    invariant every probe: Probe {
+      times_marked(marks, probe) == Int(
+        0 <= probe.along
+          and 0 <= probe.across < winding.width
+          and is_defective(winding.stretches[..at], reels, probe)
+      )
+    }
 
     marks.append(marks_on(stretch, start, reels[stretch.reel].defects))
     start += stretch.along.size()
@@ -105,6 +129,47 @@ pub fn locate(winding: Winding, reels: [Reel]) -> List<Mark> {
 
   marks.sort_by(mark => (mark.area.along.start, mark.area.across.start))
   marks
+}
+
+// A roll that holds any of a defect's paper is never passed as free of that defect.
+pub proof fn no_defect_is_hidden(winding: Winding, reels: [Reel], spot: Spot, defect: Size) {
+  require copies(winding.stretches, spot) > 0
+  require 0 <= spot.reel < reels.size and defect < reels[spot.reel].defects.size
+  require reels[spot.reel].defects[defect].area.covers(spot.along, spot.across)
+
+  claim if locate(winding, reels) returns marks {
+    any mark in marks { mark.reel == spot.reel and mark.defect == defect }
+  }
+
+  probe = probe_for(winding.stretches, winding.width, spot, defect)
+  prove if locate(winding, reels) returns marks { times_marked(marks, probe) == 1 }
+}
+
+// Where a spot lies, if the stretches hold it.
+spec fn probe_for(stretches: [Stretch], width: Int, spot: Spot, defect: Int) -> Probe {
+  claim result.reel == spot.reel and result.defect == defect
+  claim if copies(stretches, spot) > 0
+      and every stretch in stretches { stretch.across.size() == width } {
+    0 <= result.along < total_length(stretches)
+      and 0 <= result.across < width
+      and origin(stretches, result.along, result.across) == spot
+  }
+
+  outer = stretches.last() else return Probe { along: 0, across: 0, reel: spot.reel, defect }
+  inner = stretches[..stretches.size - 1]
+  if not outer.holds(spot) { return probe_for(inner, width, spot, defect) }
+  offset = if outer.is_reversed {
+    outer.along.end - 1 - spot.along
+  } else {
+    spot.along - outer.along.start
+  }
+
+  Probe {
+    along: total_length(inner) + offset,
+    across: spot.across - outer.across.start,
+    reel: spot.reel,
+    defect,
+  }
 }
 
 pub fn Mark.is_whole(self, defect: Defect) -> Bool {
