@@ -4,6 +4,8 @@
 // and 3 if the report couldn't be written in full.
 import cli
 import io
+import ./mill { Mill }
+import ./records
 import ./report
 import ./tracer { Problem, Tracer }
 
@@ -21,7 +23,11 @@ data Options { file: cli.FileOrDash? }
 
 Options is cli.Cli { file as "FILE" }
 
+spec fn was_any_rejected() -> Bool { records.parse failed _ or Mill.apply failed _ }
+
 fn read_log(file: cli.FileOrDash?) -> Tracer {
+  claim if succeeds { result.problems.is_empty() == not was_any_rejected() }
+
   var tracer = Tracer.new()
   io.reader_or_stdin(file?.path()).each_line(line => tracer.add_line(line))
   tracer
@@ -35,6 +41,16 @@ fn reject(problems: [Problem]) -> u8 {
 }
 
 fn main() -> u8 {
+  // A report is only printed if the whole log was read, and none of its records was rejected.
+  claim before io.write_stdout(_) { read_log returned _ and not was_any_rejected() }
+  claim never uses Stdout except [io.write_stdout, cli.read, cli.report]
+  claim if was_any_rejected() { result != 0 }
+
+  // If none was, it is printed.
+  claim if not was_any_rejected() {
+    after read_log(_) returned _ { io.write_stdout called }
+  }
+
   options = cli.read<Options>("reeltrace") catch e { return cli.report(e) }
   tracer = read_log(options.file) catch e { return io.report(2, "reeltrace: {e}") }
   mill = tracer.finish() catch rejected { return reject(rejected.problems) }

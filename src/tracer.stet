@@ -11,13 +11,31 @@ pub data RejectedLog { problems: List<Problem> }
 pub type Tracer {
   mill: Mill = Mill.new(),
   line: Int = 0,
-  problems: List<Problem> = [],
+  pub readonly problems: List<Problem> = [],
   never_made: Map<Text, Int> = Map(),  // The names that rejected records gave, with their lines.
 }
 
 pub fn Tracer.new() -> Tracer { Tracer {} }
 
 pub fn Tracer.add_line(edit self, text: [u8]) {
+  claim @line == old @line + 1
+
+  // A line that's rejected is listed once, with its number, and no other line is.
+  claim (old @problems).is_prefix_of(@problems)
+  claim if records.parse failed _ or Mill.apply failed _ {
+    @problems.size == (old @problems).size + 1
+      and @problems.last()?.line == @line
+      and identical(@mill, old @mill)
+  } else {
+    @problems == old @problems
+  }
+
+  // Each record is applied once, just as it was read.
+  claim Mill.apply.calls.size == Int(records.parse(text) returns parsed and parsed is not none)
+  claim before Mill.apply(_, record, line) {
+    records.parse(text) returns parsed and parsed == record and line == old @line + 1
+  }
+
   @line += 1
   parsed = records.parse(text) catch malformed {
     return @problems.push(Problem { line: @line, reason: malformed.reason })
@@ -33,6 +51,8 @@ pub fn Tracer.add_line(edit self, text: [u8]) {
 // With a record left out, defects could be shown in the wrong places on rolls that look fine. So
 // there's only a mill to report on if every record was accepted.
 pub fn Tracer.finish(take self) -> Mill {
+  claim succeeds == (old @problems).is_empty()
+
   if not @problems.is_empty() { fail RejectedLog { problems: @problems } }
   @mill
 }
