@@ -40,8 +40,15 @@ pub type Mill {
     }
   }
 
+  claim every piece in @pieces { is_explained(piece) }
+
   // Once a defect has been accepted, nothing moves it, changes it or drops it.
   claim every method { keeps_defects(old @reels, @reels) }
+
+// A piece with no paper can say which line took the last of it.
+spec fn is_explained(piece: Piece) -> Bool {
+  piece.winding.length > 0 or piece.last_unwound_on is not none
+}
 
 spec fn names_match(piece_by_name: Map<Text, Size>, pieces: [Piece], reels: [Reel]) -> Bool {
   (every name, at in piece_by_name { at < pieces.size and name_of(pieces[at].kind, reels) == name })
@@ -70,6 +77,9 @@ spec fn was_made(reels: [Reel], spot: Spot) -> Bool {
 pub fn Mill.new() -> Mill { Mill {} }
 
 pub fn Mill.apply(edit self, record: Record, line: Int) {
+  // So the claims below cover every record, and a bad one can't crash in place of being rejected.
+  claim never panics
+
   // A record is rejected if it cites something unknown, or asks for paper that's gone, even if it
   // was the record's own earlier feeds that took it.
   claim if record is :run(run) and not (old self).can_supply(run.feeds) { fails }
@@ -159,6 +169,7 @@ fn Mill.run_winder(edit self, run: Run, line: Int) {
       (old self).would_make(run, lane, @pieces[(old @pieces).size + lane])
     }
 
+    invariant every piece in @pieces { is_explained(piece) }
     invariant names_match(@piece_by_name, @pieces, @reels)
     invariant every later in at..run.lanes.size {
       if run.lanes[later].target is :roll(name) { not @piece_by_name.has(name) }
@@ -172,6 +183,14 @@ fn Mill.run_winder(edit self, run: Run, line: Int) {
 
 // Splices the pulls together, in order, on a new core.
 fn unwind(edit pieces: List<Piece>, pulls: [Pull], width: Extent, line: Int) -> Winding {
+  proved require pulled_length(pulls) <= Int.max_value()
+  proved require every pull in pulls {
+    pull.piece < pieces.size and pieces[pull.piece].winding.width == width
+  }
+
+  proved require every at, piece in pieces { taken_from(pulls, at) <= piece.winding.length }
+
+  claim never panics
   claim result.width == width
   claim pieces.size == (old pieces).size
   claim every at, was in old pieces { is_pulled(was, taken_from(pulls, at), pieces[at]) }
@@ -238,6 +257,7 @@ spec fn is_pulled(was: Piece, length: Int, now: Piece) -> Bool {
     and now.made_on == was.made_on
     and now.winding.length == was.winding.length - length
     and now.winding.is_inner_part_of(was.winding)
+    and (is_explained(now) or not is_explained(was))
 }
 
 // Whether the pulls take the same paper as the feeds, in the same order.
@@ -262,12 +282,17 @@ fn Mill.plan_pulls(self, feeds: [Feed], line: Int) -> List<Pull> {
   proved require feeds.size > 0
 
   claim succeeds == @can_splice(feeds, @winding_of(feeds[0].name)?.width else 0)
+  claim never panics
   claim if succeeds { @is_plan(result, feeds) }
+  claim if succeeds {
+    every at, piece in @pieces { taken_from(result, at) <= piece.winding.length }
+  }
 
   var pulls = List<Pull>(), total = 0
   var taken = Map<Size, Int>()  // A record may go back to a roll that it has already fed from.
   for at, feed in feeds {
     invariant @can_splice(feeds[..at], @winding_of(feeds[0].name)?.width else 0)
+    invariant every index, piece in @pieces { taken_from(pulls, index) <= piece.winding.length }
     invariant total == @fed_length(feeds[..at])
     invariant @is_plan(pulls, feeds[..at])
     invariant every piece: Size { (taken.get(piece) else 0) == taken_from(pulls, piece) }
