@@ -207,7 +207,6 @@ fn unwind(edit pieces: List<Piece>, pulls: [Pull], width: Extent, line: Int) -> 
 
   var wound = Winding.empty(width)
   for at, pull in pulls {
-    invariant pieces.size == (old pieces).size
     invariant every index, was in old pieces {
       is_pulled(was, taken_from(pulls[..at], index), pieces[index])
     }

@@ -143,7 +143,6 @@ pub fn Winding.wind_from(edit self, edit source: Winding, length: Extent) {
   stretches_before = source.stretches.size
   var wanted: Int = length
   while wanted > 0 {
-    invariant 0 <= wanted <= length
     invariant @length == old @length + length - wanted
     invariant source.length == old source.length - length + wanted
     invariant every along in 0..source.length {
@@ -265,10 +264,6 @@ pub fn Winding.slit(self, widths: [Extent]) -> List<Winding> {
   var lanes = List<Winding>(), edge = 0
   for at, width in widths {
     invariant edge == widths[..at].sum() and lanes.size == at
-    invariant every done, lane in lanes {
-      lane.is_lane_of(self, widths[..done].sum(), widths[done])
-    }
-
     invariant every spot: Spot {
       lanes.sum(lane => copies(lane.stretches, spot)) == copies_before(@stretches, spot, edge)
     }
