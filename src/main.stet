@@ -46,7 +46,8 @@ fn main() -> u8 {
   claim never uses Stdout except [io.write_stdout, cli.read, cli.report]
   claim if was_any_rejected() { result != 0 }
 
-  // If none was, it is printed.
+  // Unless the command line is refused, the log is read, and a good one gets its report.
+  claim cli.read<Options> failed _ or read_log called
   claim if not was_any_rejected() {
     after read_log(_) returned _ { io.write_stdout called }
   }
