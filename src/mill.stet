@@ -1,5 +1,5 @@
 // All the paper that the log has spoken of so far, and the rules for changing it.
-part rewinds, rules
+part pulls, rewinds, rules
 
 import ./defects { Area, Defect, Reel }
 import ./lengths { Extent, Span }
@@ -33,6 +33,7 @@ pub type Mill {
       and its == number
   }
 
+  // The defects that can't be logged again are just those that were kept.
   claim every reel: Size {
     every name: Text {
       @defect_lines.has((reel, name))
@@ -40,39 +41,11 @@ pub type Mill {
     }
   }
 
+  // Whoever cites a piece that's used up can be told when that happened.
   claim every piece in @pieces { is_explained(piece) }
 
   // Once a defect has been accepted, nothing moves it, changes it or drops it.
   claim every method { keeps_defects(old @reels, @reels) }
-
-// A piece with no paper can say which line took the last of it.
-spec fn is_explained(piece: Piece) -> Bool {
-  piece.winding.length > 0 or piece.last_unwound_on is not none
-}
-
-spec fn names_match(piece_by_name: Map<Text, Size>, pieces: [Piece], reels: [Reel]) -> Bool {
-  (every name, at in piece_by_name { at < pieces.size and name_of(pieces[at].kind, reels) == name })
-    and every at, piece in pieces {
-      piece.kind is :waste
-        or (name_of(piece.kind, reels) is some(name) and piece_by_name.get(name) == at)
-    }
-}
-
-spec fn name_of(kind: Kind, reels: [Reel]) -> Text? {
-  match kind {
-    :reel(reel) => reels.get(reel)?.name
-    :roll(name) => name
-    :waste => none
-  }
-}
-
-spec fn copies_in(pieces: [Piece], spot: Spot) -> Int {
-  pieces.sum(piece => copies(piece.winding.stretches, spot))
-}
-
-spec fn was_made(reels: [Reel], spot: Spot) -> Bool {
-  0 <= spot.reel < reels.size and reels[spot.reel].area.covers(spot.along, spot.across)
-}
 
 pub fn Mill.new() -> Mill { Mill {} }
 
@@ -234,48 +207,6 @@ fn kind_of(target: Target) -> Kind {
 
 // A feed whose piece has been found, and has that much left.
 data Pull { piece: Size, length: Extent }
-
-spec fn pulled_length(pulls: [Pull]) -> Int { pulls.sum(pull => pull.length) }
-
-spec fn taken_from(pulls: [Pull], piece: Int) -> Int {
-  pulls.sum(pull => if pull.piece == piece { pull.length } else { 0 })
-}
-
-// The same as `Mill.comes_off`, for feeds whose pieces have been found.
-spec fn pulled(pieces: [Piece], pulls: [Pull], along: Int, across: Int) -> Spot? {
-  last = pulls.last() else return none
-  earlier = pulls[..pulls.size - 1]
-  depth = along - pulled_length(earlier)
-  if depth < 0 { return pulled(pieces, earlier, along, across) }
-  source = pieces.get(last.piece)?.winding else return none
-  origin(source.stretches, source.length - taken_from(earlier, last.piece) - 1 - depth, across)
-}
-
-spec fn is_pulled(was: Piece, length: Int, now: Piece) -> Bool {
-  now.kind == was.kind
-    and now.made_on == was.made_on
-    and now.winding.length == was.winding.length - length
-    and now.winding.is_inner_part_of(was.winding)
-    and (is_explained(now) or not is_explained(was))
-}
-
-// Whether the pulls take the same paper as the feeds, in the same order.
-spec fn Mill.is_plan(self, pulls: [Pull], feeds: [Feed]) -> Bool {
-  pulls.size == feeds.size
-    and (every at, pull in pulls { @piece_by_name.get(feeds[at].name) == pull.piece })
-    and pulled_length(pulls) == @fed_length(feeds)
-    and (every name, at in @piece_by_name {
-      @left_after(feeds, name) == @pieces[at].winding.length - taken_from(pulls, at)
-    })
-    and (every at, piece in @pieces {
-      if piece.kind is :waste { taken_from(pulls, at) == 0 }
-    })
-    and every along: Int {
-      every across: Int {
-        pulled(@pieces, pulls, along, across) == @comes_off(feeds, along, across)
-      }
-    }
-}
 
 fn Mill.plan_pulls(self, feeds: [Feed], line: Int) -> List<Pull> {
   proved require feeds.size > 0

@@ -1,6 +1,34 @@
-// What a record means, in the terms that the mill's claims use. These definitions read only the
-// record and the mill as it was, and share nothing with the code that applies the record.
+// The terms of the mill's claims: what's true of every mill, and what each record should do to one.
+// They share nothing with the code that applies a record, so that a slip there can't change them.
 part of mill
+
+spec fn is_explained(piece: Piece) -> Bool {
+  piece.winding.length > 0 or piece.last_unwound_on is not none
+}
+
+spec fn names_match(piece_by_name: Map<Text, Size>, pieces: [Piece], reels: [Reel]) -> Bool {
+  (every name, at in piece_by_name { at < pieces.size and name_of(pieces[at].kind, reels) == name })
+    and every at, piece in pieces {
+      piece.kind is :waste
+        or (name_of(piece.kind, reels) is some(name) and piece_by_name.get(name) == at)
+    }
+}
+
+spec fn name_of(kind: Kind, reels: [Reel]) -> Text? {
+  match kind {
+    :reel(reel) => reels.get(reel)?.name
+    :roll(name) => name
+    :waste => none
+  }
+}
+
+spec fn copies_in(pieces: [Piece], spot: Spot) -> Int {
+  pieces.sum(piece => copies(piece.winding.stretches, spot))
+}
+
+spec fn was_made(reels: [Reel], spot: Spot) -> Bool {
+  0 <= spot.reel < reels.size and reels[spot.reel].area.covers(spot.along, spot.across)
+}
 
 spec fn Mill.winding_of(self, name: Str) -> Winding? {
   at = @piece_by_name.get(name) else return none
