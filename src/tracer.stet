@@ -15,7 +15,11 @@ pub type Tracer {
   never_made: Map<Text, Int> = Map(),  // The names that rejected records gave, with their lines.
 }
 
-pub fn Tracer.new() -> Tracer { Tracer {} }
+pub fn Tracer.new() -> Tracer {
+  claim result.line == 0 and result.problems.is_empty() and result.mill.pieces.is_empty()
+
+  Tracer {}
+}
 
 pub fn Tracer.add_line(edit self, text: [u8]) {
   claim @line == old @line + 1
@@ -52,6 +56,7 @@ pub fn Tracer.add_line(edit self, text: [u8]) {
 // there's only a mill to report on if every record was accepted.
 pub fn Tracer.finish(take self) -> Mill {
   claim succeeds == (old @problems).is_empty()
+  claim if succeeds { identical(result, old @mill) }
 
   if not @problems.is_empty() { fail RejectedLog { problems: @problems } }
   @mill
