@@ -64,22 +64,41 @@ and 3 if the report couldn't be written in full.
 
 ## What's proved, and what's tested
 
-Proved, for every square micrometre of paper:
+The proofs begin with a record that's been parsed, and end with the stretches and defect positions
+that the report is written from. They hold for every log, and every square micrometre of paper.
 
-- After any records, each bit of each reel is in exactly one place: on a roll, in the waste or still
-  on the reel.
-- Winding paper onto another core reverses it exactly, and doesn't move what stays behind. Two full
-  rewinds put everything back. A lane keeps the paper that lay between its knives, in order.
-- The defect positions that are worked out for a roll, from its core and its front edge, cover just
-  the places whose paper came from that defect.
-- A record is rejected if it names an unknown reel or roll, or if one of its sources has less paper
-  left than it asks for. A rejected record changes no reel, roll or defect.
+- Each bit of each reel is in exactly one place: on a roll, in the waste or still on the reel. No
+  two reels or rolls have one name.
+- A record is accepted if, and only if, it could have happened. It's rejected if it cites an unknown
+  reel or roll, asks for more paper than is left (even by naming a roll twice), splices unequal
+  widths or too great a length, has lanes that don't fill the width, repeats a name, or puts a defect
+  off its reel. A rejected record changes no reel, roll or defect, and applying one never crashes.
+- An accepted slit, cut, splice, rewind or scrap takes its paper from the outside of its sources, in
+  the order that it lists them, and turns it exactly once. Each lane gets its own name, its own width
+  and the paper between its knives. No other paper moves.
+- So a rewind mirrors a roll exactly, and two put everything back.
+- An accepted defect is kept on the reel, and at the place, that its record gave. No later record
+  moves it, changes it or drops it.
+- The defect positions that are worked out for a roll, from its core and its front edge, cover each
+  place whose paper came from that defect just once, and no other place. A roll that holds any of a
+  defect's paper has that defect among them.
+- Each parsed record is applied once. The rejected lines, and no others, are collected with their
+  numbers. If there are any, no report is printed and the exit code isn't 0. If a log is read to its
+  end with none, the program goes on to print a report.
 
-Only tested: reading the log, that good records are accepted, that each record makes the right
-windings and lanes, the other rejections (such as overdrawing a roll by naming it twice in one
-record), their lines and reasons, and the report's text, including its `from outer end` and `extent`
-columns. Besides examples, generated logs are compared with a model that moves the paper cell by
-cell. Indexes and overflow are checked at run time where they aren't proved.
+Only tested:
+
+- Splitting the log into lines, handing each one on, and parsing it, including its distances.
+- Which reason a rejection gives, and printing it.
+- The report's text: that it's written from the mill that the last record left, that it shows every
+  roll, stretch and position in order, and its line numbers, `from outer end` and `extent` columns
+  and waste table.
+- Where one stretch ends and the next begins, if their paper was side by side on the reel.
+- That used and cut-down rolls give their memory back.
+
+Besides examples, generated logs are compared with a model that moves the paper cell by cell. They
+have up to six feeds and five lanes in a record, and distances as fine as a micrometre. Outside the
+code that applies a record, indexes and overflow are checked at run time where they aren't proved.
 
 A log of 20,000 reels and 800,000 defects takes about 2 seconds and 500 MB. Each stretch is compared
 with each of its reel's defects, so one reel with 50,000 of both takes about 7 seconds.
