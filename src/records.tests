@@ -70,3 +70,17 @@ test "text that couldn't be printed safely is refused" {
   expect reason(each("scrap A\u{1b}[2J", "# a comment\rscrap A"))
     == "the line has a control character"
 }
+
+test "a character that can't be seen doesn't make a new name" {
+  expect reason("slit R into waste\u{a0} 100mm, A rest")
+    == "expected a new roll's name or 'waste', but found 'waste<invisible U+00A0>'"
+  expect reason("reel R1\u{200b} length 1m width 1m")
+    == "expected a name for the reel, but found 'R1<invisible U+200B>'"
+}
+
+// As where two logs that were saved on Windows have been joined.
+test "a reason shows the character that spoiled a word" {
+  expect reason("\u{feff}scrap R")
+    == "expected reel, defect, rewind, cut, splice, slit or scrap, but found "
+      + "'<invisible U+FEFF>scrap'"
+}
