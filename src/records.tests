@@ -1,3 +1,5 @@
+import unicode
+
 const metre = 1_000_000
 const millimetre = 1000
 
@@ -83,4 +85,37 @@ test "a reason shows the character that spoiled a word" {
   expect reason("\u{feff}scrap R")
     == "expected reel, defect, rewind, cut, splice, slit or scrap, but found "
       + "'<invisible U+FEFF>scrap'"
+}
+
+// Each place in a record that holds a name, marked by a ?.
+const places_for_names = [
+  "reel ? length 1m width 1m",
+  "defect ? on R along 0m..1m across 0m..1m",
+  "defect D on ? along 0m..1m across 0m..1m",
+  "rewind ? into A",
+  "rewind R into ?",
+  "cut ? 1m into A",
+  "cut R 1m into ?",
+  "splice R + ? into A",
+  "splice R + S into ?",
+  "slit ? into A rest",
+  "slit R into A 1m, ? rest",
+  "scrap ?",
+]
+
+test "no name can hold any character that Unicode lists as blank or invisible" {
+  record = each(places_for_names)
+  property = each("White_Space", "Default_Ignorable_Code_Point")
+  ranges = unicode.property_ranges(property) else panic("Unicode has this property")
+  for range in ranges.chunks(2) {
+    for code in range[0]..=range[1] {
+      char = Char.of(u32(code)) else panic("these are all characters")
+      expect parse(record.replace("?", "X{char}Y")) fails Malformed { .. }
+    }
+  }
+}
+
+test "a name can be in any script, and a note or a comment can hold invisible characters" {
+  name = each("Rulle-Å1", "e\u{301}", "卷一", "لفة", "रोल")
+  expect reason(each(places_for_names).replace("?", name) + " # 5\u{a0}mm\u{200c}") == "accepted"
 }
