@@ -22,6 +22,8 @@
 
 ## Other rules
 - A name is one word with no `,` or `+`, other than `into` and `waste`. Case matters.
+- A name can't hold a character that Unicode lists as blank or invisible, such as a no-break space or
+  a zero-width joiner. A reason shows one by its number. Notes and comments may hold them.
 - Reels and rolls share one set of names, and a name is never given twice, even after its paper is gone.
 - A defect's name only has to be unique on its reel. Defects may overlap.
 - A defect has a size in both directions, and fits on its reel. It can't be located on a roll.

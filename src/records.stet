@@ -1,4 +1,5 @@
 // Reads one line of the log. README.md gives the syntax.
+import unicode
 import ./defects { Area }
 import ./lengths { Extent, Span }
 import ./lengths
@@ -146,9 +147,14 @@ fn Words.source(edit self) -> Text { @name("the name of a reel or a roll") }
 fn Words.name(edit self, wanted: Str) -> Text {
   word = @peek()
   if word is "" | "," | "+" | "into" | "waste" { fail @expected(wanted) }
+
+  // Such a name would look like another one, or like `waste`, and not be the same.
+  if word.chars.any(is_invisible) { fail @expected(wanted) }
   @skip()
   word
 }
+
+fn is_invisible(char: Char) -> Bool { char.is_space() or unicode.is_default_ignorable(char) }
 
 const a_length = "a length above zero, such as 1200.5m"
 
@@ -192,6 +198,19 @@ fn Words.skip(edit self) { @rest = @rest.trim_start()[@peek().size..] }
 
 fn Words.expected(self, wanted: Str) -> Malformed {
   word = @peek()
-  found = if word.is_empty() { "the record ends" } else { "found '{word}'" }
+  found = if word.is_empty() { "the record ends" } else { "found '{made_visible(word)}'" }
   Malformed { reason: "expected {wanted}, but {found}" }
+}
+
+fn made_visible(word: Str) -> Text {
+  var shown = ""
+  for char in word.chars {
+    if is_invisible(char) {
+      shown.add("<invisible U+{Int(char).hex(4).upper_ascii()}>")
+    } else {
+      shown.push_char(char)
+    }
+  }
+
+  shown
 }
