@@ -119,3 +119,9 @@ test "a name can be in any script, and a note or a comment can hold invisible ch
   name = each("Rulle-Å1", "e\u{301}", "卷一", "لفة", "रोल")
   expect reason(each(places_for_names).replace("?", name) + " # 5\u{a0}mm\u{200c}") == "accepted"
 }
+
+test "a distance that's too fine or too large is rejected for that" {
+  expect reason("cut R 1200.3000000000002m into A")
+    == "1200.3000000000002m is finer than a micrometre"
+  expect reason("scrap R 9223372036855m") == "9223372036855m is over 9223372036854.775807m"
+}
