@@ -125,3 +125,28 @@ test "a distance that's too fine or too large is rejected for that" {
     == "1200.3000000000002m is finer than a micrometre"
   expect reason("scrap R 9223372036855m") == "9223372036855m is over 9223372036854.775807m"
 }
+
+// Each place in a record that holds a distance, marked by a ?.
+const places_for_distances = [
+  "reel R length ? width 1m",
+  "reel R length 1m width ?",
+  "defect D on R along ?..1m across 0m..1m",
+  "defect D on R along 0m..? across 0m..1m",
+  "defect D on R along 0m..1m across ?..1m",
+  "defect D on R along 0m..1m across 0m..?",
+  "cut R ? into A",
+  "splice R + S ? into A",
+  "slit R ? into A rest",
+  "slit R into A rest, B ?",
+  "scrap R ?",
+]
+
+test "wherever a distance can't be held exactly, the reason says why" (number: u32) {
+  record = each(places_for_distances)
+  (unit, places) = each(("m", 6), ("mm", 3))
+  fine = "{number}.{Int(number).zero_pad(places)}1{unit}"
+  expect reason(record.replace("?", fine)) == "{fine} is finer than a micrometre"
+
+  large = "{Int.max_value() / 10.pow(places) + 1 + Int(number)}.50000000{unit}"
+  expect reason(record.replace("?", large)) == "{large} is over 9223372036854.775807m"
+}
