@@ -15,16 +15,22 @@ pub data Span { start: Position, end: Position } where start < end
 
 pub fn Span.size(self) -> Extent { @end - @start }
 
-// Reads a distance such as "12.5m" or "300mm". Returns none if it would have to be rounded.
-pub fn parse(word: Str) -> Position? {
+pub type Unreadable = not_a_distance | too_fine | too_large
+
+// Reads a distance such as "12.5m" or "300mm", and never rounds it.
+pub fn parse(word: Str) -> Position {
   if word.strip_suffix("mm") is some(number) { return micrometres<Millimetres>(number) }
-  micrometres<Metres>(try word.strip_suffix("m"))
+  micrometres<Metres>(word.strip_suffix("m") else fail Unreadable.not_a_distance)
 }
 
-fn micrometres<Unit: Decimal>(number: Str) -> Position? {
+fn micrometres<Unit: Decimal>(number: Str) -> Position {
   // Unit.read would also take a sign, an exponent or a bare point.
-  if not number.split('.').all(is_digits) { return none }
-  Position.of((try Unit.read(number)).units)
+  (whole, after_point) = number.cut('.')
+  fraction = after_point else "0"
+  if not is_digits(whole) or not is_digits(fraction) { fail Unreadable.not_a_distance }
+  if Unit.read(number) is some(distance) { return Position(distance.units) }
+  if Unit.read("0.{fraction}") is none { fail Unreadable.too_fine }
+  fail Unreadable.too_large
 }
 
 fn is_digits(text: Str) -> Bool {

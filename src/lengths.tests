@@ -8,12 +8,13 @@ test "either unit is read exactly" {
 }
 
 test "a distance needs plain digits and a unit" {
-  expect parse(each("", "m", "mm", "12", "12cm", "12M", "12mmm")) is none
-  expect parse(each("-1m", "+1m", "1e3m", ".5m", "5.m", "1.2.3m", "1,200m")) is none
+  expect parse(each("", "m", "mm", "12", "12cm", "12M", "12mmm")) fails :not_a_distance
+  expect parse(each("-1m", "+1m", "1e3m", ".5m", "5.m", "1.2.3m", "1,200m")) fails :not_a_distance
 }
 
 test "a distance that's too fine or too large is refused, not rounded" {
-  expect parse(each("0.0000001m", "1.0005mm", "9223372036854.775808m")) is none
+  expect parse(each("0.0000001m", "1.0005mm")) fails :too_fine
+  expect parse("9223372036854.775808m") fails :too_large
 }
 
 test "distances are written without needless zeros" {

@@ -1,7 +1,7 @@
 // Reads one line of the log. README.md gives the syntax.
 import unicode
 import ./defects { Area }
-import ./lengths { Extent, Span }
+import ./lengths { Extent, Position, Span, in_metres }
 import ./lengths
 
 pub type Record = reel(NewReel) | defect(NewDefect) | run(Run)
@@ -159,8 +159,7 @@ fn is_invisible(char: Char) -> Bool { char.is_space() or unicode.is_default_igno
 const a_length = "a length above zero, such as 1200.5m"
 
 fn Words.extent(edit self, wanted: Str) -> Extent {
-  distance = lengths.parse(@peek()) else fail @expected(wanted)
-  extent = Extent.of(distance) else fail @expected(wanted)
+  extent = Extent.of(@distance(@peek(), wanted)) else fail @expected(wanted)
   @skip()
   extent
 }
@@ -168,11 +167,22 @@ fn Words.extent(edit self, wanted: Str) -> Extent {
 fn Words.span(edit self) -> Span {
   wanted = "a range such as 10m..12.5m or 400mm..450mm"
   (from, some(to)) = @peek().cut_text("..") else fail @expected(wanted)
-  start = lengths.parse(from) else fail @expected(wanted)
-  end = lengths.parse(to) else fail @expected(wanted)
+  start = @distance(from, wanted)
+  end = @distance(to, wanted)
   if start >= end { fail @expected("a range that ends above its start") }
   @skip()
   Span { start, end }
+}
+
+// Reads `text`, which is the next word or a part of it.
+fn Words.distance(self, text: Str, wanted: Str) -> Position {
+  lengths.parse(text) catch unreadable {
+    fail match unreadable {
+      :not_a_distance => @expected(wanted)
+      :too_fine => Malformed { reason: "{text} is finer than a micrometre" }
+      :too_large => Malformed { reason: "{text} is over {in_metres(Int.max_value())}" }
+    }
+  }
 }
 
 fn Words.require_word(edit self, word: Str) {
