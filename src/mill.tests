@@ -68,6 +68,11 @@ test "paper can't be used twice" {
   expect reason(["cut R 101m into A"]) == "R is only 100m long"
 }
 
+test "a length that a roll never had isn't blamed on an earlier record" {
+  expect reason(["cut R 1m into A", "cut R 500m into B"])
+    == "R was only 100m long to begin with, and has 99m left"
+}
+
 test "a record can only cite what's known" {
   expect reason(["splice R + X into A"]) == "unknown reel or roll X"
   expect reason(["rewind A into A"]) == "unknown reel or roll A"
