@@ -73,6 +73,30 @@ test "a length that a roll never had isn't blamed on an earlier record" {
     == "R was only 100m long to begin with, and has 99m left"
 }
 
+type Metres = Int where 1 <= it <= 30
+
+test "too long a feed is material used twice just if its source once had that much" (
+  used: Metres,
+  left: Metres,
+  excess: Metres,
+) {
+  (made, asked) = (used + left, left + excess)
+  source: Text = each("reel X length {made}m width 10mm", "cut R {made}m into X")
+  later: List<Text> = if each(true, false) {
+    ["scrap X {used}m", "cut X {asked}m into A"]
+  } else {
+    ["splice X {used}m + X {asked}m into A"]
+  }
+
+  lines = [source] + later
+  expect reason(lines.map(line => line[..]))
+    == if asked <= made {
+      "material used twice: X has only {left}m left after line 5"
+    } else {
+      "X was only {made}m long to begin with, and has {left}m left"
+    }
+}
+
 test "a record can only cite what's known" {
   expect reason(["splice R + X into A"]) == "unknown reel or roll X"
   expect reason(["rewind A into A"]) == "unknown reel or roll A"
