@@ -11,7 +11,17 @@ pub type Kind = reel(Size) | roll(Text) | waste
 
 // Where some paper is: still on its reel, on a roll or in the waste. A piece that's been used up
 // stays here with an empty winding, so that a later record can be told when that happened.
-pub data Piece { kind: Kind, made_on: Int, last_unwound_on: Int? = none, winding: Winding }
+pub data Piece {
+  kind: Kind,
+  made_on: Int,
+  length_as_made: Int,
+  last_unwound_on: Int? = none,
+  winding: Winding,
+}
+
+fn Piece.new(take kind: Kind, line: Int, take winding: Winding) -> Piece {
+  Piece { kind, made_on: line, length_as_made: winding.length, winding }
+}
 
 pub type Mill {
   pub readonly reels: List<Reel> = [],
@@ -41,7 +51,7 @@ pub type Mill {
     }
   }
 
-  // Whoever cites a piece that's used up can be told when that happened.
+  // Whoever cites a piece that has lost paper can be told when that happened.
   claim every piece in @pieces { is_explained(piece) }
 
   // Once a defect has been accepted, nothing moves it, changes it or drops it.
@@ -91,7 +101,7 @@ fn Mill.add_reel(edit self, reel: NewReel, line: Int) {
   @piece_by_name[reel.name] = @pieces.size
   @reels.push(Reel { name: reel.name, area })
   winding = Winding.of_reel(index, reel.length, reel.width)
-  @pieces.push(Piece { kind: :reel(index), made_on: line, winding })
+  @pieces.push(Piece(:reel(index), line, winding))
 }
 
 // A defect may be found long after its reel was used up, so this ignores what's left of the reel.
@@ -150,7 +160,7 @@ fn Mill.run_winder(edit self, run: Run, line: Int) {
 
     target = run.lanes[at].target
     if target is :roll(name) { @piece_by_name[name] = @pieces.size }
-    @pieces.push(Piece { kind: kind_of(target), made_on: line, winding })
+    @pieces.push(Piece(kind_of(target), line, winding))
   }
 }
 
@@ -229,11 +239,12 @@ fn Mill.plan_pulls(self, feeds: [Feed], line: Int) -> List<Pull> {
 
     index = @piece_by_name.get(feed.name) else fail Rejection.unknown_source(feed.name)
     piece = @pieces[index]
-    length = match taken.get(index) {
-      some(earlier) => length_to_pull(feed, piece.winding.length - earlier, line)
-      none => length_to_pull(feed, piece.winding.length, piece.last_unwound_on)
+    (left, last_unwound_on) = match taken.get(index) {
+      some(earlier) => (piece.winding.length - earlier, some(line))
+      none => (piece.winding.length, piece.last_unwound_on)
     }
 
+    length = length_to_pull(feed, piece.length_as_made, left, last_unwound_on)
     if pulls.first() is some(first) {
       width = @pieces[first.piece].winding.width
       if piece.winding.width != width {
@@ -249,14 +260,19 @@ fn Mill.plan_pulls(self, feeds: [Feed], line: Int) -> List<Pull> {
   pulls
 }
 
-fn length_to_pull(feed: Feed, left: Int, last_unwound_on: Int?) -> Extent {
+fn length_to_pull(feed: Feed, length_as_made: Int, left: Int, last_unwound_on: Int?) -> Extent {
   if left == 0 {
     fail Rejection.used_up(feed.name, last_unwound_on else panic("no piece is made empty"))
   }
 
   length = feed.length else left
-  if length > left { fail Rejection.too_short(feed.name, left, last_unwound_on) }
-  length
+  if length <= left { return length }
+  if length > length_as_made { fail Rejection.too_short(feed.name, left, length_as_made) }
+  fail Rejection.overdrawn(
+    feed.name,
+    left,
+    last_unwound_on else panic("only unwinding shortens it"),
+  )
 }
 
 // The lanes have to fill the width exactly, so that a mistyped one can't shift the rest unnoticed.

@@ -10,7 +10,8 @@ pub type Rejection =
   | defect_repeated(name: Text, line: Int)
   | off_the_reel(name: Text, reel: Area)
   | used_up(name: Text, line: Int)
-  | too_short(name: Text, left: Int, last_unwound_on: Int?)
+  | overdrawn(name: Text, left: Int, line: Int)
+  | too_short(name: Text, left: Int, length_as_made: Int)
   | widths_differ(name: Text, width: Int, earlier_width: Int)
   | lanes_too_wide(width: Int)
   | lanes_too_narrow(width: Int, spare: Int)
@@ -27,9 +28,13 @@ pub fn Rejection.reason(self) -> Text {
       "the defect doesn't fit on {name}, which is {in_metres(reel.along.size())} long and "
         + "{in_millimetres(reel.across.size())} wide"
     :used_up(name, line) => "material used twice: {name} was used up on line {line}"
-    :too_short(name, left, none) => "{name} is only {in_metres(left)} long"
-    :too_short(name, left, some(line)) =>
+    :overdrawn(name, left, line) =>
       "material used twice: {name} has only {in_metres(left)} left after line {line}"
+    :too_short(name, left, length_as_made) if left == length_as_made =>
+      "{name} is only {in_metres(left)} long"
+    :too_short(name, left, length_as_made) =>
+      "{name} was only {in_metres(length_as_made)} long to begin with, and has "
+        + "{in_metres(left)} left"
     :widths_differ(name, width, earlier_width) =>
       "{name} is {in_millimetres(width)} wide, so it can't be spliced to paper that's "
         + "{in_millimetres(earlier_width)} wide"

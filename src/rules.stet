@@ -3,7 +3,10 @@
 part of mill
 
 spec fn is_explained(piece: Piece) -> Bool {
-  piece.winding.length > 0 or piece.last_unwound_on is not none
+  match piece.last_unwound_on {
+    some(_) => piece.winding.length < piece.length_as_made
+    none => piece.winding.length == piece.length_as_made and piece.winding.length > 0
+  }
 }
 
 spec fn names_match(piece_by_name: Map<Text, Size>, pieces: [Piece], reels: [Reel]) -> Bool {
