@@ -100,5 +100,6 @@ Besides examples, generated logs are compared with a model that moves the paper 
 have up to six feeds and five lanes in a record, and distances as fine as a micrometre. Outside the
 code that applies a record, indexes and overflow are checked at run time where they aren't proved.
 
-A log of 20,000 reels and 800,000 defects takes about 2 seconds and 500 MB. Each stretch is compared
-with each of its reel's defects, so one reel with 50,000 of both takes about 7 seconds.
+A log of 20,000 reels and 800,000 defects takes about 2 seconds and 500 MB. One reel with 100,000
+defects that's cut into as many rolls takes half a second. A record's time grows with the stretches
+that it moves, so splicing one more length onto the same roll 20,000 times takes 2 seconds.

@@ -3,6 +3,7 @@
 // A defect is only ever stored in its reel's own coordinates. Its place on a roll is worked out
 // from the roll's stretches, so no operation has to carry it along, and none can drop it.
 import ./lengths { Position, Span }
+import ./span_index { SpanIndex, times_listed }
 import ./windings { Spot, Stretch, Winding, copies, origin, total_length }
 
 // A rectangle on a reel or a roll.
@@ -12,6 +13,17 @@ pub data Defect { name: Text, area: Area, note: Text }
 
 // A reel as the paper machine made it.
 pub data Reel { name: Text, area: Area, defects: List<Defect> = [] }
+
+// A reel whose defects can be looked up by where they lie along it.
+pub type IndexedReel { pub readonly name: Str, pub readonly defects: [Defect], along: SpanIndex }
+  claim @along.spans == @defects.map(defect => defect.area.along)
+
+pub fn IndexedReel.new(reel: Reel) -> IndexedReel {
+  claim result.name == reel.name and result.defects == reel.defects
+
+  along = SpanIndex(reel.defects.map(defect => defect.area.along))
+  IndexedReel { name: reel.name, defects: reel.defects, along }
+}
 
 // The part of a defect that one stretch holds, in the roll's coordinates. `defect` is an index into
 // the reel's defects.
@@ -38,7 +50,7 @@ spec fn is_in_defect(spot: Spot, defects: [Defect], probe: Probe) -> Bool {
     and defects[probe.defect].area.covers(spot.along, spot.across)
 }
 
-spec fn is_defective(stretches: [Stretch], reels: [Reel], probe: Probe) -> Bool {
+spec fn is_defective(stretches: [Stretch], reels: [IndexedReel], probe: Probe) -> Bool {
   origin(stretches, probe.along, probe.across) is some(spot)
     and 0 <= spot.reel < reels.size
     and is_in_defect(spot, reels[spot.reel].defects, probe)
@@ -69,11 +81,11 @@ fn place(area: Area, stretch: Stretch, start: Position) -> Area? {
 }
 
 // The defects on one stretch, if it begins this far from the core, in the order they were logged.
-pub fn marks_on(stretch: Stretch, start: Position, defects: [Defect]) -> List<Mark> {
+pub fn marks_on(stretch: Stretch, start: Position, reel: IndexedReel) -> List<Mark> {
   claim every probe: Probe {
     times_marked(result, probe) == Int(
       is_on(stretch, start, probe)
-        and is_in_defect(stretch.origin(probe.along - start, probe.across), defects, probe)
+        and is_in_defect(stretch.origin(probe.along - start, probe.across), reel.defects, probe)
     )
   }
 
@@ -81,20 +93,18 @@ pub fn marks_on(stretch: Stretch, start: Position, defects: [Defect]) -> List<Ma
   claim every at in 1..result.size { result[at - 1].defect < result[at].defect }
 
   var marks = List<Mark>()
-  for index, defect in defects {
-    invariant every mark in marks { mark.defect < index }
+  nearby = reel.along.overlapping(stretch.along)
+  for at, index in nearby {
+    invariant every mark in marks { at > 0 and mark.defect <= nearby[at - 1] }
     invariant every probe: Probe {
       times_marked(marks, probe) == Int(
         is_on(stretch, start, probe)
-          and is_in_defect(
-            stretch.origin(probe.along - start, probe.across),
-            defects[..index],
-            probe,
-          )
+          and is_in_defect(stretch.origin(probe.along - start, probe.across), reel.defects, probe)
+          and times_listed(nearby[..at], probe.defect) > 0
       )
     }
 
-    area = place(defect.area, stretch, start) else continue
+    area = place(reel.defects[index].area, stretch, start) else continue
     marks.push(Mark { reel: stretch.reel, defect: index, area })
   }
 
@@ -102,7 +112,7 @@ pub fn marks_on(stretch: Stretch, start: Position, defects: [Defect]) -> List<Ma
 }
 
 // The defects on a winding, from its core outward.
-pub fn locate(winding: Winding, reels: [Reel]) -> List<Mark> {
+pub fn locate(winding: Winding, reels: [IndexedReel]) -> List<Mark> {
   // A defect is marked just once at each place whose paper came from it, and at no other place.
   claim every probe: Probe {
     times_marked(result, probe) == Int(
@@ -123,7 +133,7 @@ pub fn locate(winding: Winding, reels: [Reel]) -> List<Mark> {
       )
     }
 
-    marks.append(marks_on(stretch, start, reels[stretch.reel].defects))
+    marks.append(marks_on(stretch, start, reels[stretch.reel]))
     start += stretch.along.size()
   }
 
@@ -132,7 +142,7 @@ pub fn locate(winding: Winding, reels: [Reel]) -> List<Mark> {
 }
 
 // A roll that holds any of a defect's paper is never passed as free of that defect.
-pub proof fn no_defect_is_hidden(winding: Winding, reels: [Reel], spot: Spot, defect: Size) {
+pub proof fn no_defect_is_hidden(winding: Winding, reels: [IndexedReel], spot: Spot, defect: Size) {
   require copies(winding.stretches, spot) > 0
   require 0 <= spot.reel < reels.size and defect < reels[spot.reel].defects.size
   require reels[spot.reel].defects[defect].area.covers(spot.along, spot.across)

@@ -17,8 +17,12 @@ fn cut(edit source: Winding, length: Int) -> Winding {
   roll
 }
 
+fn marks_of(winding: Winding, reels: [Reel]) -> List<Mark> {
+  locate(winding, reels.map(reel => IndexedReel(reel)))
+}
+
 fn areas_on(winding: Winding, reels: [Reel]) -> List<Area> {
-  locate(winding, reels).map(mark => mark.area)
+  marks_of(winding, reels).map(mark => mark.area)
 }
 
 test "one rewind reverses the defects, and a second puts them back" {
@@ -46,6 +50,6 @@ test "a defect that only touches a cut stays on its own side, whole" {
   reels = reel_with([area((70, 75), (3, 7))])
   var reel = Winding.of_reel(0, 100, 10)
   roll = cut(edit reel, 30)
-  expect locate(reel, reels).is_empty()
-  expect locate(roll, reels).map(mark => mark.is_whole(reels[0].defects[0])) == [true]
+  expect marks_of(reel, reels).is_empty()
+  expect marks_of(roll, reels).map(mark => mark.is_whole(reels[0].defects[0])) == [true]
 }

@@ -1,19 +1,19 @@
 // Writes what became of the paper: the finished rolls, what's left on reels, and the waste.
 import unicode
-import ./defects { Mark, Reel, locate, marks_on }
+import ./defects { IndexedReel, Mark, locate, marks_on }
 import ./lengths { Span, in_metres, in_millimetres }
 import ./mill { Mill, Piece }
 import ./windings { Winding }
 
 pub fn write(mill: Mill) -> Text {
+  reels = mill.reels.map(reel => IndexedReel(reel))
   var rolls = List<Text>(), leftovers = List<Text>(), waste = List<List<Text>>()
   for piece in mill.pieces {
     if piece.winding.length == 0 { continue }
     match piece.kind {
-      :roll(name) => rolls.push(describe("Roll {name}", piece, mill.reels))
-      :reel(reel) =>
-        leftovers.push(describe("Left on reel {mill.reels[reel].name}", piece, mill.reels))
-      :waste => waste.append(waste_rows(piece, mill.reels))
+      :roll(name) => rolls.push(describe("Roll {name}", piece, reels))
+      :reel(reel) => leftovers.push(describe("Left on reel {reels[reel].name}", piece, reels))
+      :waste => waste.append(waste_rows(piece, reels))
     }
   }
 
@@ -29,7 +29,7 @@ pub fn write(mill: Mill) -> Text {
   sections.join("\n")
 }
 
-fn describe(title: Str, piece: Piece, reels: [Reel]) -> Text {
+fn describe(title: Str, piece: Piece, reels: [IndexedReel]) -> Text {
   winding = piece.winding
   size = "{in_metres(winding.length)} long, {in_millimetres(winding.width)} wide"
   unwound = if piece.last_unwound_on is some(line) { ", last unwound on line {line}" } else { "" }
@@ -38,7 +38,7 @@ fn describe(title: Str, piece: Piece, reels: [Reel]) -> Text {
     + defect_table(winding, reels)
 }
 
-fn ancestry_table(winding: Winding, reels: [Reel]) -> Text {
+fn ancestry_table(winding: Winding, reels: [IndexedReel]) -> Text {
   var rows = List<List<Text>>(), start = 0
   for at, stretch in winding.stretches {
     on_roll = Span { start, end: start + stretch.along.size() }
@@ -56,7 +56,7 @@ fn ancestry_table(winding: Winding, reels: [Reel]) -> Text {
   indented_table(["stretch", "from core", "reel", "along reel", "across reel", "direction"], rows)
 }
 
-fn defect_table(winding: Winding, reels: [Reel]) -> Text {
+fn defect_table(winding: Winding, reels: [IndexedReel]) -> Text {
   marks = locate(winding, reels)
   if marks.is_empty() { return "  no defects\n" }
   indented_table(
@@ -65,7 +65,7 @@ fn defect_table(winding: Winding, reels: [Reel]) -> Text {
   )
 }
 
-fn defect_row(mark: Mark, roll_length: Int, reel: Reel) -> List<Text> {
+fn defect_row(mark: Mark, roll_length: Int, reel: IndexedReel) -> List<Text> {
   defect = reel.defects[mark.defect]
   from_core = mark.area.along
   from_outer_end = Span { start: roll_length - from_core.end, end: roll_length - from_core.start }
@@ -81,10 +81,10 @@ fn defect_row(mark: Mark, roll_length: Int, reel: Reel) -> List<Text> {
 }
 
 // Waste has no core to measure from, so each stretch is only given by its place on its reel.
-fn waste_rows(piece: Piece, reels: [Reel]) -> List<List<Text>> {
+fn waste_rows(piece: Piece, reels: [IndexedReel]) -> List<List<Text>> {
   piece.winding.stretches.map(stretch => {
     reel = reels[stretch.reel]
-    names = marks_on(stretch, 0, reel.defects).map(mark => {
+    names = marks_on(stretch, 0, reel).map(mark => {
       defect = reel.defects[mark.defect]
       if mark.is_whole(defect) { defect.name } else { "{defect.name} (part)" }
     })
