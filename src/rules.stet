@@ -161,6 +161,15 @@ spec fn Mill.gains_defect(self, defect: NewDefect, after: Mill) -> Bool {
     }
 }
 
+// Whether `after` is this mill with the record carried out, and nothing else done to it.
+pub spec fn Mill.leads_to(self, record: Record, after: Mill) -> Bool {
+  match record {
+    :reel(reel) => @gains_reel(reel, after)
+    :defect(defect) => @gains_defect(defect, after)
+    :run(run) => @is_run_to(run, after.pieces) and after.reels == @reels
+  }
+}
+
 // Whether every reel is still there, with every defect that it had, in the same place.
 spec fn keeps_defects(before: [Reel], after: [Reel]) -> Bool {
   before.size <= after.size and every at, was in before {

@@ -40,6 +40,14 @@ pub fn Tracer.add_line(edit self, text: [u8]) {
     records.parse(text) returns parsed and parsed == record and line == old @line + 1
   }
 
+  // The mill that's kept for the next line has just the change that this line asked for.
+  claim if records.parse(text) returns parsed and Mill.apply never failed _ {
+    match parsed {
+      some(record) => (old @mill).leads_to(record, @mill)
+      none => identical(@mill, old @mill)
+    }
+  }
+
   @line += 1
   parsed = records.parse(text) catch malformed {
     return @problems.push(Problem { line: @line, reason: malformed.reason })
