@@ -29,7 +29,13 @@ fn read_log(file: cli.FileOrDash?) -> Tracer {
   claim if succeeds { result.problems.is_empty() == not was_any_rejected() }
 
   var tracer = Tracer.new()
-  io.reader_or_stdin(file?.path()).each_line(line => tracer.add_line(line))
+  io.reader_or_stdin(file?.path()).each_line(line => {
+    // No line is skipped, changed or handed on twice.
+    claim Tracer.add_line(text: line) called and Tracer.add_line.calls.size == 1
+
+    tracer.add_line(line)
+  })
+
   tracer
 }
 
@@ -51,6 +57,22 @@ fn main() -> u8 {
   claim if not was_any_rejected() {
     after read_log(_) returned _ { io.write_stdout called }
   }
+
+  // What's printed is the report on the mill that the log left.
+  claim before Tracer.finish(tracer) {
+    any read_log(_) returned log { identical(log, tracer) }
+  }
+
+  claim before report.write(mill) {
+    any Tracer.finish(_) returned left { identical(left, mill) }
+  }
+
+  claim before io.write_stdout(bytes) {
+    any report.write(_) returned text { text.bytes == bytes }
+  }
+
+  // A script can tell from the exit code whether it got a whole report.
+  claim cli.read<Options> failed _ or (result == 0) == (io.write_stdout returned _)
 
   options = cli.read<Options>("reeltrace") catch e { return cli.report(e) }
   tracer = read_log(options.file) catch e { return io.report(2, "reeltrace: {e}") }

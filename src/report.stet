@@ -6,6 +6,12 @@ import ./mill { Mill, Piece }
 import ./windings { Winding }
 
 pub fn write(mill: Mill) -> Text {
+  // Defects are looked for among all those that were logged.
+  claim before locate(_, searched) {
+    searched.size == mill.reels.size
+      and every at, reel in mill.reels { searched[at].defects == reel.defects }
+  }
+
   reels = mill.reels.map(reel => IndexedReel(reel))
   var rolls = List<Text>(), leftovers = List<Text>(), waste = List<List<Text>>()
   for piece in mill.pieces {

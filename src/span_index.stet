@@ -41,7 +41,13 @@ spec fn Tree.is_sound(self, spans: [Span]) -> Bool {
 pub fn SpanIndex.new(take spans: List<Span>) -> SpanIndex {
   claim result.spans == old spans
 
-  var numbers = List.filled_by(spans.size, number => Size(number))
+  var numbers = List<Size>()
+  for number in 0..spans.size {
+    invariant every other: Int { times_listed(numbers, other) == Int(0 <= other < number) }
+
+    numbers.push(number)
+  }
+
   numbers.sort_by(number => spans[number].start)
   tree = tree_of(numbers, spans)
   SpanIndex { spans, tree }
