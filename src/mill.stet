@@ -1,5 +1,5 @@
 // All the paper that the log has spoken of so far, and the rules for changing it.
-part pulls, rewinds, rules
+part pulls, reasons, rewinds, rules
 
 import ./defects { Area, Defect, Reel }
 import ./lengths { Extent, Span }
@@ -80,6 +80,9 @@ pub fn Mill.apply(edit self, record: Record, line: Int) {
   claim if succeeds and record is :reel(reel) { (old self).gains_reel(reel, self) }
   claim if succeeds and record is :defect(defect) { (old self).gains_defect(defect, self) }
 
+  // The reason that's given is true of the record.
+  claim if fails Rejection(why) { (old self).bears_out(why, record) }
+
   // A rejected record changes nothing.
   claim if fails { identical(self, old self) }
 
@@ -123,6 +126,7 @@ fn Mill.add_defect(edit self, defect: NewDefect, line: Int) {
 
 fn Mill.run_winder(edit self, run: Run, line: Int) {
   claim succeeds == (old self).allows(:run(run))
+  claim if fails Rejection(why) { (old self).bears_out(why, :run(run)) }
   claim if succeeds { (old self).is_run_to(run, @pieces) }
 
   // Everything is checked before any paper moves, so that a rejected record changes nothing.
@@ -223,6 +227,7 @@ fn Mill.plan_pulls(self, feeds: [Feed], line: Int) -> List<Pull> {
 
   claim succeeds == @can_splice(feeds, @winding_of(feeds[0].name)?.width else 0)
   claim never panics
+  claim if fails Rejection(why) { @bears_out_feeds(why, feeds) }
   claim if succeeds { @is_plan(result, feeds) }
   claim if succeeds {
     every at, piece in @pieces { taken_from(result, at) <= piece.winding.length }
@@ -280,6 +285,7 @@ fn lane_widths(lanes: [Lane], width: Extent) -> List<Extent> {
   proved require lanes.count(lane => lane.width is none) <= 1
 
   claim succeeds == fill(lanes, width)
+  claim if fails Rejection(why) { bears_out_widths(why, lanes, width) }
   claim if succeeds { result.size == lanes.size and result.sum() == width }
   claim if succeeds { result == widths_of(lanes, width) }
 
@@ -306,6 +312,7 @@ proof fn rest_adds_up(lanes: [Lane], rest: Int) {
 
 fn Mill.check_targets(self, lanes: [Lane], line: Int) {
   claim succeeds == @are_new(lanes)
+  claim if fails Rejection(why) { @bears_out_names(why, lanes) }
 
   var names = Set<Text>()
   for at, lane in lanes {

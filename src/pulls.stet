@@ -21,6 +21,7 @@ spec fn pulled(pieces: [Piece], pulls: [Pull], along: Int, across: Int) -> Spot?
 spec fn is_pulled(was: Piece, length: Int, now: Piece) -> Bool {
   now.kind == was.kind
     and now.made_on == was.made_on
+    and now.length_as_made == was.length_as_made
     and now.winding.length == was.winding.length - length
     and now.winding.is_inner_part_of(was.winding)
     and (is_explained(now) or not is_explained(was))

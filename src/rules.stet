@@ -90,10 +90,12 @@ spec fn Mill.would_wind(self, run: Run, lane: Int, winding: Winding) -> Bool {
 }
 
 spec fn Mill.would_make(self, run: Run, lane: Int, piece: Piece) -> Bool {
-  @would_wind(run, lane, piece.winding) and match run.lanes[lane].target {
-    :roll(name) => piece.kind == :roll(name)
-    :waste => piece.kind is :waste
-  }
+  @would_wind(run, lane, piece.winding)
+    and piece.length_as_made == piece.winding.length
+    and match run.lanes[lane].target {
+      :roll(name) => piece.kind == :roll(name)
+      :waste => piece.kind is :waste
+    }
 }
 
 // Whether a piece has lost just what the feeds take from its outside, and is otherwise as it was.
@@ -105,6 +107,7 @@ spec fn Mill.would_leave(self, feeds: [Feed], was: Piece, now: Piece) -> Bool {
 
   now.kind == was.kind
     and now.made_on == was.made_on
+    and now.length_as_made == was.length_as_made
     and now.winding.length == length
     and now.winding.is_inner_part_of(was.winding)
 }
@@ -138,6 +141,7 @@ spec fn Mill.gains_reel(self, reel: NewReel, after: Mill) -> Bool {
     and after.pieces == @pieces + [piece]
     and piece.kind is :reel(number)
     and number == @reels.size
+    and piece.length_as_made == reel.length
     and piece.winding.length == reel.length
     and piece.winding.width == reel.width
     and every along in 0..reel.length {
