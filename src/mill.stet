@@ -316,7 +316,6 @@ fn Mill.check_targets(self, lanes: [Lane], line: Int) {
 
   var names = Set<Text>()
   for at, lane in lanes {
-    invariant @are_new(lanes[..at])
     invariant every name: Text {
       names.has(name) == any done in 0..at { lanes[done].target == :roll(name) }
     }

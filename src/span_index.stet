@@ -43,6 +43,7 @@ pub fn SpanIndex.new(take spans: List<Span>) -> SpanIndex {
 
   var numbers = List<Size>()
   for number in 0..spans.size {
+    // Each span is listed once, and sorting doesn't change that.
     invariant every other: Int { times_listed(numbers, other) == Int(0 <= other < number) }
 
     numbers.push(number)
@@ -90,9 +91,6 @@ proof fn repeat_is_counted(numbers: [Size], at: Int) {
   require 1 <= at < numbers.size
 
   claim if numbers[at - 1] == numbers[at] { times_listed(numbers, numbers[at]) >= 2 }
-
-  prove times_listed(numbers[..at], numbers[at - 1]) >= 1
-  prove times_listed(numbers[at..], numbers[at]) >= 1
 }
 
 fn Tree.search(self, spans: [Span], window: Span, edit found: List<Size>) {
