@@ -9,6 +9,19 @@
   roll on its own core has no record of its own.
 - **Should a log with a rejected record still give a report?** We assume not, since a missing
   operation would put defects in the wrong places on rolls that look fine.
+- **Should a last line with no line ending be rejected?** We accept it, since many editors save that
+  way. But a log that was cut off can then give a wrong report: `scrap A 20mm` may be read as
+  `scrap A 20m`, or as `scrap A`.
+- **Should a defect's note have to be quoted?** We take the rest of the line, whatever it holds. So in
+  `across 0mm..1mm, 500mm..600mm` the second range is only a note, and a roll that holds just that
+  paper has "no defects".
+- **Are names that look alike the same?** We assume not. `r1` isn't `R1`, a lane called `Waste` is a
+  finished roll, and two ways to encode `é` make two names. We could reject such near matches.
+- **Should names have a longest length?** They have none. A table's rows are padded to its longest
+  name, so a 20,000-letter name among 20,000 defects makes a report of 400 MB.
+- **Should a line that can't be parsed be linked to the rejections that follow from it?** After a
+  mistyped `reel` line, which is listed first, each use of that reel is just "unknown". Linking them
+  would mean guessing which names the line meant to give.
 
 ## Rules that must always hold
 1. Every bit of a reel is in exactly one place: on a finished roll, in the waste or still on the
@@ -34,6 +47,9 @@
 - A record may name a roll more than once, and takes its next paper each time.
 - Records after a rejected one are checked as if it weren't there. One that cites a roll which a
   rejected record would have made points to that line, unless that record couldn't be parsed.
+- Asking for more than is left is "material used twice" if the source is used up, or once had that
+  much. Otherwise the reason gives the length that it was made with.
 - A line that isn't UTF-8, or has a control character other than a tab, is rejected, even a comment.
-  CR LF and a byte-order mark are accepted.
+  Unicode's line separators and marks of text direction count as control characters. CR LF is
+  accepted, and so is a byte-order mark at the start of the log.
 - No length can exceed 9223372036854.775807m, the most micrometres that an Int holds.

@@ -73,6 +73,7 @@ that the report is written from. They hold for every log, and every square micro
   reel or roll, asks for more paper than is left (even by naming a roll twice), splices unequal
   widths or too great a length, has lanes that don't fill the width, repeats a name, or puts a defect
   off its reel. A rejected record changes no reel, roll or defect, and applying one never crashes.
+- The reason that's chosen for such a rejection is true, with the right names and distances.
 - An accepted slit, cut, splice, rewind or scrap takes its paper from the outside of its sources, in
   the order that it lists them, and turns it exactly once. Each lane gets its own name, its own width
   and the paper between its knives. No other paper moves.
@@ -82,19 +83,21 @@ that the report is written from. They hold for every log, and every square micro
 - The defect positions that are worked out for a roll, from its core and its front edge, cover each
   place whose paper came from that defect just once, and no other place. A roll that holds any of a
   defect's paper has that defect among them.
-- Each parsed record is applied once. The rejected lines, and no others, are collected with their
-  numbers. If there are any, no report is printed and the exit code isn't 0. If a log is read to its
-  end with none, the program goes on to print a report.
+- Each line that's read is handed on once. It changes the mill as its record says, or else not at all.
+- The rejected lines, and no others, are collected with their numbers. If there are any, no report is
+  printed. If a log is read to its end with none, the program prints the report on the mill that it
+  left. Apart from `--help`, the exit code is 0 just when all of a report was written.
 
 Only tested:
 
-- Splitting the log into lines, handing each one on, and parsing it, including its distances.
-- Which reason a rejection gives, and printing it.
-- The report's text: that it's written from the mill that the last record left, that it shows every
-  roll, stretch and position in order, and its line numbers, `from outer end` and `extent` columns
-  and waste table.
+- Opening the log, splitting it into lines, giving them all to one mill, and parsing each one,
+  including its names and distances.
+- A reason's wording, the earlier line that it cites, and printing it.
+- The report's text: that it shows every roll, stretch and position in order, and its line numbers,
+  `from outer end` and `extent` columns and waste table.
 - Where one stretch ends and the next begins, if their paper was side by side on the reel.
-- That used and cut-down rolls give their memory back.
+- That used and cut-down rolls give their memory back, and that a reel with very many defects and
+  stretches doesn't slow the report.
 
 Besides examples, generated logs are compared with a model that moves the paper cell by cell. They
 have up to six feeds and five lanes in a record, and distances as fine as a micrometre. Outside the
