@@ -62,3 +62,48 @@ test "a damaged log gives a report or a rejection, and never a crash" (
 
   expect report.write(mill).starts_with("Roll ")
 }
+
+fn rejection_of_one(problem: Str) -> CommandResult {
+  stderr = "{problem}\nreeltrace: 1 record rejected, so no report was written\n"
+  CommandResult { exit_code: 1, stderr }
+}
+
+test "a defect's second place isn't passed over as a note" with scenarios {
+  after_area = each(", 500mm..600mm", " felt #2 mark (also at 500..600mm)")
+  input = """
+    reel R length 100m width 1000mm
+    defect D on R along 1m..2m across 0mm..1mm{after_area}
+    slit R into A 400mm, B rest
+
+    """
+  with_tool(() => {
+    expect run_command("", input: input)
+      == rejection_of_one("line 2: a note can't hold a range (log each area as its own defect)")
+  })
+}
+
+test "what only comes close to a range or to waste is accepted" with scenarios {
+  input = """
+    reel R length 100m width 1000mm
+    defect D on R along 1m..2m across 0mm..1mm fades out... 3mm deep, felt #2
+    defect E on R along 1m..2m across 500mm..600mm like 700mm-800mm
+    slit R into Waste1 400mm, r rest # knives 0mm..400mm
+    """
+  stdout = """
+    Roll Waste1: 100m long, 400mm wide, made on line 4
+      stretch  from core  reel  along reel  across reel  direction
+      1        0m..100m   R     0m..100m    0mm..400mm   reversed
+      defect  reel  from core  from outer end  across    extent  note
+      D       R     98m..99m   1m..2m          0mm..1mm  whole   fades out... 3mm deep, felt #2
+
+    Roll r: 100m long, 600mm wide, made on line 4
+      stretch  from core  reel  along reel  across reel    direction
+      1        0m..100m   R     0m..100m    400mm..1000mm  reversed
+      defect  reel  from core  from outer end  across        extent  note
+      E       R     98m..99m   1m..2m          100mm..200mm  whole   like 700mm-800mm
+
+    """
+  with_tool(() => {
+    expect run_command("", input: input) == CommandResult { stdout }
+  })
+}
