@@ -150,3 +150,29 @@ test "wherever a distance can't be held exactly, the reason says why" (number: u
   large = "{Int.max_value() / 10.pow(places) + 1 + Int(number)}.50000000{unit}"
   expect reason(record.replace("?", large)) == "{large} is over 9223372036854.775807m"
 }
+
+const defect_with_no_note = "defect D on R along 1m..2m across 0mm..1mm"
+const range_in_note = "a note can't hold a range (log each area as its own defect)"
+
+test "a range after a defect's area is refused, whatever is around it" (from: u16, to: u16) {
+  before = each(" ", ",", ", ", "+", "\t", " and along ", " # ", " felt #2 (", " fades... é ")
+  unit = each("m", "mm", ".5m", "")
+  after = each("", ")", " or so..", " # checked")
+  expect reason("{defect_with_no_note}{before}{from}{unit}..{to}{unit}{after}") == range_in_note
+}
+
+test "a short note is kept as it is, unless it has two dots and then a digit" {
+  var notes: List<Text> = [""]
+  for _ in 0..5 {
+    notes = notes.flat_map(note => ["", ".", "0", "9", " ", "#", "é"].map(next => note + next))
+  }
+
+  for note in Set.of(notes) {
+    line = "{defect_with_no_note} {note}"
+    if note.contains("..0") or note.contains("..9") {
+      expect reason(line) == range_in_note
+    } else {
+      expect parse(line) is some(:defect(defect)) and defect.note == note.trim()
+    }
+  }
+}
