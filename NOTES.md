@@ -31,6 +31,7 @@ None.
 - Reels and rolls share one set of names, and a name is never given twice, even after its paper is gone.
 - A defect's name only has to be unique on its reel. Defects may overlap.
 - A defect has a size in both directions, and fits on its reel. It can't be located on a roll.
+- Only `0` to `9` count as the digit that makes two dots in a note a range, as only they make a distance.
 - A defect that only touches a cut or a knife stays on its own side.
 - Cuts and splices use up no paper. Log any loss with `scrap` or a `waste` lane.
 - Stretches are never merged: paper that's cut and spliced together again shows two stretches, and a

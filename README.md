@@ -45,6 +45,9 @@ There's one record on each line, in the order that things happened.
 - Positions along a reel or a roll count from its core, and positions across it from its front edge.
 - A distance is in `m` or `mm`, as fine as a micrometre. A finer one is rejected, not rounded.
 - A word that begins with `#` starts a comment, except in a defect's note.
+- A note is the rest of its line, and needs no quotes. It can't hold a range, so log each area as its
+  own defect. The record is rejected if its note has two dots directly followed by a digit, even after
+  a `#`. A place that's written any other way, such as `500mm-600mm`, is only a note, and isn't traced.
 - The last line needs no line ending, so the program can't tell when a log was cut off. If it was,
   `scrap A 20mm` may be read as `scrap A 20m`.
 

@@ -78,8 +78,21 @@ fn Words.defect(edit self) -> NewDefect {
 
   // A note keeps any #, as in "mark from felt #2".
   note = @rest.trim().replace("\t", " ")
+  if has_range(note) {
+    fail Malformed { reason: "a note can't hold a range (log each area as its own defect)" }
+  }
+
   @rest = ""
   NewDefect { name, reel, area, note }
+}
+
+// A range in a note wouldn't be traced, so a roll that got just that paper would look clean.
+fn has_range(note: [u8]) -> Bool {
+  for at, byte in note {
+    if byte.is_digit() and note[..at].ends_with("..") { return true }
+  }
+
+  false
 }
 
 fn Words.cut(edit self) -> Run {
