@@ -107,3 +107,14 @@ test "what only comes close to a range or to waste is accepted" with scenarios {
     expect run_command("", input: input) == CommandResult { stdout }
   })
 }
+
+test "trim isn't reported as a finished roll for having a capital letter" with scenarios {
+  (record, problem) = each(
+    ("slit R into Waste 100mm, B rest", "a new roll's name or 'waste', but found 'Waste'"),
+    ("cut R 10m into WASTE", "a name for the new roll, but found 'WASTE'"),
+  )
+  with_tool(() => {
+    expect run_command("", input: "reel R length 100m width 1000mm\n{record}\n")
+      == rejection_of_one("line 2: expected {problem}")
+  })
+}
