@@ -29,6 +29,11 @@ const word_ends = ascii_set(" \t,+")
 
 // Returns none for a blank line or a comment.
 pub fn parse(line: [u8]) -> Record? {
+  // No roll is called waste, however it's capitalised.
+  claim if succeeds and result is some(:run(run)) {
+    every lane in run.lanes { not is_called_waste(lane.target) }
+  }
+
   text = line.utf8() else fail Malformed { reason: "the line isn't UTF-8" }
 
   // Names and notes are printed, so they mustn't be able to drive a terminal. Comments are checked
@@ -42,6 +47,10 @@ pub fn parse(line: [u8]) -> Record? {
   record = words.record()
   if not words.peek().is_empty() { fail words.expected("the end of the record") }
   record
+}
+
+spec fn is_called_waste(target: Target) -> Bool {
+  target is :roll(name) and name.bytes.equals_no_case_ascii("waste")
 }
 
 // The part of a line that hasn't been read yet.

@@ -176,3 +176,17 @@ test "a short note is kept as it is, unless it has two dots and then a digit" {
     }
   }
 }
+
+test "no name is waste, however it's capitalised, but a longer one can hold that word" {
+  word = "{each("w", "W")}{each("a", "A")}{each("s", "S")}{each("t", "T")}{each("e", "E")}"
+  for record in places_for_names {
+    expect reason(record.replace("?", "{word}1")) == "accepted"
+    expect reason(record.replace("?", "a{word}")) == "accepted"
+
+    // A lane can be waste. Anywhere else, the reason is the same as for `into`.
+    if word == "waste" and record.ends_with("? rest") { continue }
+    expect reason(record.replace("?", word))
+      == reason(record.replace("?", "into")).replace("found 'into'", "found '{word}'")
+    expect parse(record.replace("?", word)) fails Malformed { .. }
+  }
+}
