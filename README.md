@@ -44,6 +44,8 @@ There's one record on each line, in the order that things happened.
 - Each record turns the paper that it moves once: what comes off first ends up at the new core.
 - Positions along a reel or a roll count from its core, and positions across it from its front edge.
 - A distance is in `m` or `mm`, as fine as a micrometre. A finer one is rejected, not rounded.
+- Only a lane that's written `waste` is waste. `Waste`, or any other mix of capitals, is rejected,
+  since no name can be that word.
 - A word that begins with `#` starts a comment, except in a defect's note.
 - A note is the rest of its line, and needs no quotes. It can't hold a range, so log each area as its
   own defect. The record is rejected if its note has two dots directly followed by a digit, even after

@@ -168,7 +168,9 @@ fn Words.source(edit self) -> Text { @name("the name of a reel or a roll") }
 
 fn Words.name(edit self, wanted: Str) -> Text {
   word = @peek()
-  if word is "" | "," | "+" | "into" | "waste" { fail @expected(wanted) }
+  if word is "" | "," | "+" | "into" or word.equals_no_case_ascii("waste") {
+    fail @expected(wanted)
+  }
 
   // Such a name would look like another one, or like `waste`, and not be the same.
   if word.chars.any(is_invisible) { fail @expected(wanted) }
