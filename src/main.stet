@@ -40,6 +40,14 @@ fn read_log(file: cli.FileOrDash?) -> Tracer {
 }
 
 fn reject(problems: [Problem]) -> u8 {
+  // Each problem is printed once, in order, and then there's one more line.
+  claim io.print_error.calls.size == problems.size + 1
+  claim before io.print_error(text) {
+    if problems.get(io.print_error.calls.size) is some(problem) {
+      text == "line {problem.line}: {problem.reason}"
+    }
+  }
+
   for problem in problems { io.print_error("line {problem.line}: {problem.reason}") }
   count = problems.size.with_noun("record", "records")
   io.print_error("reeltrace: {count} rejected, so no report was written")
@@ -56,6 +64,15 @@ fn main() -> u8 {
   claim cli.read<Options> failed _ or read_log called
   claim if not was_any_rejected() {
     after read_log(_) returned _ { io.write_stdout called }
+  }
+
+  // A log that was read to its end has all of its problems listed.
+  claim if was_any_rejected() {
+    after read_log(_) returned _ { reject called }
+  }
+
+  claim before reject(problems) {
+    any read_log(_) returned log { log.problems == problems }
   }
 
   // What's printed is the report on the mill that the log left.

@@ -118,3 +118,17 @@ test "trim isn't reported as a finished roll for having a capital letter" with s
       == rejection_of_one("line 2: expected {problem}")
   })
 }
+
+test "a third rejected record is listed too" with scenarios {
+  stderr = """
+    line 1: unknown reel or roll A
+    line 2: unknown reel or roll B
+    line 3: unknown reel or roll C
+    reeltrace: 3 records rejected, so no report was written
+
+    """
+  with_tool(() => {
+    expect run_command("", input: "scrap A\nscrap B\nscrap C\n")
+      == CommandResult { exit_code: 1, stderr }
+  })
+}

@@ -65,6 +65,7 @@ pub fn Tracer.add_line(edit self, text: [u8]) {
 pub fn Tracer.finish(take self) -> Mill {
   claim succeeds == (old @problems).is_empty()
   claim if succeeds { identical(result, old @mill) }
+  claim if fails RejectedLog(rejected) { rejected.problems == old @problems }
 
   if not @problems.is_empty() { fail RejectedLog { problems: @problems } }
   @mill

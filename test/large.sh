@@ -25,3 +25,13 @@ awk 'BEGIN {
 }' | "$PROGRAM" > report
 grep -q '^Roll S4000: 4001m long' report
 grep -q '^  D  *R  *2000m\.\.2000\.000001m ' report
+
+# 200,000 rejected records are all listed, in order, though their reasons are the same.
+code=0
+awk 'BEGIN { for (i = 0; i < 200000; i++) print "scrap A" }' | "$PROGRAM" > report 2> errors || code=$?
+[ "$code" = 1 ]
+[ ! -s report ]
+awk 'BEGIN {
+  for (i = 1; i <= 200000; i++) print "line " i ": unknown reel or roll A"
+  print "reeltrace: 200,000 records rejected, so no report was written"
+}' | cmp - errors
