@@ -80,6 +80,9 @@ pub fn Mill.apply(edit self, record: Record, line: Int) {
   claim if succeeds and record is :reel(reel) { (old self).gains_reel(reel, self) }
   claim if succeeds and record is :defect(defect) { (old self).gains_defect(defect, self) }
 
+  // What an accepted record does is put down to its line, and nothing else is.
+  claim if succeeds { (old self).dates_changes(line, self) }
+
   // The reason that's given is true of the record.
   claim if fails Rejection(why) { (old self).bears_out(why, record) }
 
@@ -128,6 +131,7 @@ fn Mill.run_winder(edit self, run: Run, line: Int) {
   claim succeeds == (old self).allows(:run(run))
   claim if fails Rejection(why) { (old self).bears_out(why, :run(run)) }
   claim if succeeds { (old self).is_run_to(run, @pieces) }
+  claim if succeeds { dates_pieces(old @pieces, line, @pieces) }
 
   // Everything is checked before any paper moves, so that a rejected record changes nothing.
   pulls = @plan_pulls(run.feeds, line)
@@ -156,6 +160,7 @@ fn Mill.run_winder(edit self, run: Run, line: Int) {
       (old self).would_make(run, lane, @pieces[(old @pieces).size + lane])
     }
 
+    invariant dates_pieces(old @pieces, line, @pieces)
     invariant every piece in @pieces { is_explained(piece) }
     invariant names_match(@piece_by_name, @pieces, @reels)
     invariant every later in at..run.lanes.size {
@@ -181,6 +186,7 @@ fn unwind(edit pieces: List<Piece>, pulls: [Pull], width: Extent, line: Int) -> 
   claim result.width == width
   claim pieces.size == (old pieces).size
   claim every at, was in old pieces { is_pulled(was, taken_from(pulls, at), pieces[at]) }
+  claim dates_pieces(old pieces, line, pieces)
   claim result.length == pulled_length(pulls)
   claim every along in 0..result.length {
     every across: Int {
@@ -198,6 +204,7 @@ fn unwind(edit pieces: List<Piece>, pulls: [Pull], width: Extent, line: Int) -> 
       is_pulled(was, taken_from(pulls[..at], index), pieces[index])
     }
 
+    invariant dates_pieces(old pieces, line, pieces)
     invariant wound.length == pulled_length(pulls[..at])
     invariant every along in 0..wound.length {
       every across: Int {

@@ -174,6 +174,25 @@ pub spec fn Mill.leads_to(self, record: Record, after: Mill) -> Bool {
   }
 }
 
+// Whether `after` has this line for each piece and defect that's new, and for each piece that has
+// lost paper. Every other line that it remembers has to be as it was.
+spec fn Mill.dates_changes(self, line: Int, after: Mill) -> Bool {
+  dates_pieces(@pieces, line, after.pieces) and every key, logged_on in after.defect_lines {
+    logged_on == (@defect_lines.get(key) else line)
+  }
+}
+
+spec fn dates_pieces(before: [Piece], line: Int, after: [Piece]) -> Bool {
+  every at, now in after {
+    match before.get(at) {
+      none => now.made_on == line and now.last_unwound_on is none
+      some(was) => now.made_on == was.made_on
+        and now.last_unwound_on
+          == if now.winding.length < was.winding.length { some(line) } else { was.last_unwound_on }
+    }
+  }
+}
+
 // Whether every reel is still there, with every defect that it had, in the same place.
 spec fn keeps_defects(before: [Reel], after: [Reel]) -> Bool {
   before.size <= after.size and every at, was in before {
