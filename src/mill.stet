@@ -83,8 +83,8 @@ pub fn Mill.apply(edit self, record: Record, line: Int) {
   // What an accepted record does is put down to its line, and nothing else is.
   claim if succeeds { (old self).dates_changes(line, self) }
 
-  // The reason that's given is true of the record.
-  claim if fails Rejection(why) { (old self).bears_out(why, record) }
+  // The reason that's given is true of the record, and so is any line that it cites.
+  claim if fails Rejection(why) { (old self).bears_out(why, record, line) }
 
   // A rejected record changes nothing.
   claim if fails { identical(self, old self) }
@@ -129,7 +129,7 @@ fn Mill.add_defect(edit self, defect: NewDefect, line: Int) {
 
 fn Mill.run_winder(edit self, run: Run, line: Int) {
   claim succeeds == (old self).allows(:run(run))
-  claim if fails Rejection(why) { (old self).bears_out(why, :run(run)) }
+  claim if fails Rejection(why) { (old self).bears_out(why, :run(run), line) }
   claim if succeeds { (old self).is_run_to(run, @pieces) }
   claim if succeeds { dates_pieces(old @pieces, line, @pieces) }
 
@@ -234,7 +234,7 @@ fn Mill.plan_pulls(self, feeds: [Feed], line: Int) -> List<Pull> {
 
   claim succeeds == @can_splice(feeds, @winding_of(feeds[0].name)?.width else 0)
   claim never panics
-  claim if fails Rejection(why) { @bears_out_feeds(why, feeds) }
+  claim if fails Rejection(why) { @bears_out_feeds(why, feeds, line) }
   claim if succeeds { @is_plan(result, feeds) }
   claim if succeeds {
     every at, piece in @pieces { taken_from(result, at) <= piece.winding.length }
@@ -248,6 +248,7 @@ fn Mill.plan_pulls(self, feeds: [Feed], line: Int) -> List<Pull> {
     invariant total == @fed_length(feeds[..at])
     invariant @is_plan(pulls, feeds[..at])
     invariant every piece: Size { (taken.get(piece) else 0) == taken_from(pulls, piece) }
+    invariant every _, length in taken { length > 0 }
 
     index = @piece_by_name.get(feed.name) else fail Rejection.unknown_source(feed.name)
     piece = @pieces[index]
@@ -319,7 +320,7 @@ proof fn rest_adds_up(lanes: [Lane], rest: Int) {
 
 fn Mill.check_targets(self, lanes: [Lane], line: Int) {
   claim succeeds == @are_new(lanes)
-  claim if fails Rejection(why) { @bears_out_names(why, lanes) }
+  claim if fails Rejection(why) { @bears_out_names(why, lanes, line) }
 
   var names = Set<Text>()
   for at, lane in lanes {

@@ -1,24 +1,33 @@
-// When each reason for a rejection is true. The lines that a reason cites are left to the tests.
+// When each reason for a rejection is true. `line` is that of the record which was rejected.
 part of mill
 
-spec fn Mill.bears_out(self, rejection: Rejection, record: Record) -> Bool {
+spec fn Mill.bears_out(self, rejection: Rejection, record: Record, line: Int) -> Bool {
   match record {
-    :reel(reel) => rejection is :name_taken(name, _) and name == reel.name and @knows(name)
+    :reel(reel) => rejection is :name_taken(name, cited)
+      and name == reel.name
+      and @line_that_named(name) == cited
     :defect(defect) => @bears_out_defect(rejection, defect)
-    :run(run) => @bears_out_feeds(rejection, run.feeds)
+    :run(run) => @bears_out_feeds(rejection, run.feeds, line)
       or bears_out_widths(rejection, run.lanes, @fed_width(run))
-      or @bears_out_names(rejection, run.lanes)
+      or @bears_out_names(rejection, run.lanes, line)
   }
 }
 
 spec fn Mill.knows(self, name: Str) -> Bool { @piece_by_name.has(name) }
 
+spec fn Mill.line_that_named(self, name: Str) -> Int? {
+  at = @piece_by_name.get(name) else return none
+  @pieces.get(at)?.made_on
+}
+
 spec fn Mill.bears_out_defect(self, rejection: Rejection, defect: NewDefect) -> Bool {
   match rejection {
     :unknown_reel(name) => name == defect.reel and not @knows(name)
     :not_a_reel(name) => name == defect.reel and @knows(name) and not @has_reel(name)
-    :defect_repeated(name, _) => name == defect.name and any reel in @reels {
-      reel.name == defect.reel and any earlier in reel.defects { earlier.name == name }
+    :defect_repeated(name, cited) => name == defect.name and any number, reel in @reels {
+      reel.name == defect.reel
+        and (any earlier in reel.defects { earlier.name == name })
+        and @defect_lines.get((number, name)) == cited
     }
     :off_the_reel(name, whole) => name == defect.reel
       and (defect.area.along.end > whole.along.end or defect.area.across.end > whole.across.end)
@@ -27,20 +36,25 @@ spec fn Mill.bears_out_defect(self, rejection: Rejection, defect: NewDefect) -> 
   }
 }
 
-spec fn Mill.bears_out_feeds(self, rejection: Rejection, feeds: [Feed]) -> Bool {
-  any at in 0..feeds.size { @bears_out_feed(rejection, feeds, at) }
+spec fn Mill.bears_out_feeds(self, rejection: Rejection, feeds: [Feed], line: Int) -> Bool {
+  any at in 0..feeds.size { @bears_out_feed(rejection, feeds, at, line) }
 }
 
-spec fn Mill.bears_out_feed(self, rejection: Rejection, feeds: [Feed], at: Int) -> Bool {
+spec fn Mill.bears_out_feed(self, rejection: Rejection, feeds: [Feed], at: Int, line: Int) -> Bool {
   feed = feeds.get(at) else return false
   index = @piece_by_name.get(feed.name) else return rejection == :unknown_source(feed.name)
   piece = @pieces.get(index) else return false
   left = @left_after(feeds[..at], feed.name)
   asked = feed.length else left
+
+  // The record's own earlier feeds may have been the last to take from this source.
+  unwound_on = if left < piece.winding.length { some(line) } else { piece.last_unwound_on }
   match rejection {
-    :used_up(name, _) => name == feed.name and left == 0
-    :overdrawn(name, said_left, _) =>
-      name == feed.name and said_left == left and left < asked <= piece.length_as_made
+    :used_up(name, cited) => name == feed.name and left == 0 and unwound_on == cited
+    :overdrawn(name, said_left, cited) => name == feed.name
+      and said_left == left
+      and left < asked <= piece.length_as_made
+      and unwound_on == cited
     :too_short(name, said_left, made) =>
       name == feed.name and said_left == left and made == piece.length_as_made and made < asked
     :widths_differ(name, width, first_width) => name == feed.name
@@ -63,9 +77,10 @@ spec fn bears_out_widths(rejection: Rejection, lanes: [Lane], width: Int) -> Boo
   }
 }
 
-spec fn Mill.bears_out_names(self, rejection: Rejection, lanes: [Lane]) -> Bool {
-  rejection is :name_taken(name, _) and any at, lane in lanes {
+spec fn Mill.bears_out_names(self, rejection: Rejection, lanes: [Lane], line: Int) -> Bool {
+  rejection is :name_taken(name, cited) and any at, lane in lanes {
     lane.target == :roll(name)
       and (@knows(name) or any earlier in 0..at { lanes[earlier].target == lane.target })
+      and cited == (@line_that_named(name) else line)
   }
 }

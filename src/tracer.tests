@@ -34,6 +34,16 @@ test "a record that depends on a rejected one points to it" {
   ]
 }
 
+test "a reason cites the line where that thing happened" {
+  log: List<Str> = ["reel R length 100m width 1000mm", "cut R 10m into A"]
+  expect problems(log + ["reel R length 50m width 1000mm"])
+    == ["3: the name R was already given on line 1"]
+  expect problems(log + ["splice R + R into B"])
+    == ["3: material used twice: R was used up on line 3"]
+  expect problems(log + ["splice R 50m + R 50m into B"])
+    == ["3: material used twice: R has only 40m left after line 3"]
+}
+
 // Follows a log in a task that's stopped if it needs more than 4 MB, and counts the last roll's
 // stretches.
 fn stretches_in_little_memory(log: [Text]) -> Int {
