@@ -34,6 +34,21 @@ test "a record that depends on a rejected one points to it" {
   ]
 }
 
+test "any lane of a rejected slit points to it, unless it couldn't be parsed" {
+  expect problems([
+    "slit R into A 1m, B rest",
+    "slit R into Waste 1m, C rest",
+    "scrap B",
+    "scrap C",
+  ])
+    == [
+      "1: unknown reel or roll R",
+      "2: expected a new roll's name or 'waste', but found 'Waste'",
+      "3: unknown reel or roll B (line 1, which would have made it, was rejected)",
+      "4: unknown reel or roll C",
+    ]
+}
+
 test "a reason cites the line where that thing happened" {
   log: List<Str> = ["reel R length 100m width 1000mm", "cut R 10m into A"]
   expect problems(log + ["reel R length 50m width 1000mm"])
