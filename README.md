@@ -71,16 +71,20 @@ and 3 if the report couldn't be written in full.
 
 ## What's proved, and what's tested
 
-The proofs begin with a record that's been parsed, and end with the stretches and defect positions
-that the report is written from. They hold for every log, and every square micrometre of paper.
+The proofs begin with a record that's been parsed, and end with the list of rejected lines, or the
+stretches and defect positions that the report is written from. They hold for every log, and every
+square micrometre of paper.
 
 - Each bit of each reel is in exactly one place: on a roll, in the waste or still on the reel. No
   two reels or rolls have one name.
+- No record that's been parsed makes a roll called `waste`, however it's capitalised.
 - A record is accepted if, and only if, it could have happened. It's rejected if it cites an unknown
   reel or roll, asks for more paper than is left (even by naming a roll twice), splices unequal
   widths or too great a length, has lanes that don't fill the width, repeats a name, or puts a defect
   off its reel. A rejected record changes no reel, roll or defect, and applying one never crashes.
-- The reason that's chosen for such a rejection is true, with the right names and distances.
+- The reason that's chosen for such a rejection is true, with the right names and distances. A line
+  that it cites is the one where that name was given, that defect was logged or that source was last
+  unwound, which may be the rejected line itself.
 - An accepted slit, cut, splice, rewind or scrap takes its paper from the outside of its sources, in
   the order that it lists them, and turns it exactly once. Each lane gets its own name, its own width
   and the paper between its knives. No other paper moves.
@@ -92,14 +96,16 @@ that the report is written from. They hold for every log, and every square micro
   defect's paper has that defect among them.
 - Each line that's read is handed on once. It changes the mill as its record says, or else not at all.
 - The rejected lines, and no others, are collected with their numbers. If there are any, no report is
-  printed. If a log is read to its end with none, the program prints the report on the mill that it
-  left. Apart from `--help`, the exit code is 0 just when all of a report was written.
+  printed, and once the log is read to its end, each is printed to standard error, once and in order.
+  If a log is read to its end with none, the program prints the report on the mill that it left.
+  Apart from `--help`, the exit code is 0 just when all of a report was written.
 
 Only tested:
 
 - Opening the log, splitting it into lines, giving them all to one mill, and parsing each one,
-  including its names and distances.
-- A reason's wording, the earlier line that it cites, and printing it.
+  including its names and distances, and refusing a note that holds a range.
+- Putting a reason and its line into words, and the pointer from an unknown roll to the rejected line
+  that would have made it.
 - The report's text: that it shows every roll, stretch and position in order, and its line numbers,
   `from outer end` and `extent` columns and waste table.
 - Where one stretch ends and the next begins, if their paper was side by side on the reel.
@@ -107,8 +113,10 @@ Only tested:
   stretches doesn't slow the report.
 
 Besides examples, generated logs are compared with a model that moves the paper cell by cell. They
-have up to six feeds and five lanes in a record, and distances as fine as a micrometre. Outside the
-code that applies a record, indexes and overflow are checked at run time where they aren't proved.
+have up to six feeds and five lanes in a record, and distances as fine as a micrometre. Others, whose
+names often clash, have each rejection's text compared with a model that searches the log's history.
+Outside the code that applies a record, indexes and overflow are checked at run time where they aren't
+proved.
 
 A log of 20,000 reels and 800,000 defects takes about 2 seconds and 500 MB. One reel with 100,000
 defects that's cut into as many rolls takes half a second. A record's time grows with the stretches
