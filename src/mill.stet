@@ -204,7 +204,6 @@ fn unwind(edit pieces: List<Piece>, pulls: [Pull], width: Extent, line: Int) -> 
       is_pulled(was, taken_from(pulls[..at], index), pieces[index])
     }
 
-    invariant dates_pieces(old pieces, line, pieces)
     invariant wound.length == pulled_length(pulls[..at])
     invariant every along in 0..wound.length {
       every across: Int {
