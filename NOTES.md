@@ -1,7 +1,8 @@
 # Notes
 
 ## Open questions
-None.
+- Should a `defect` record take `across reel` too? The ticket allows it "in either form", which is
+  read as `found`'s two forms, `from core` and `from outer end`. A `defect` still needs a range.
 
 ## Rules that must always hold
 1. Every bit of a reel is in exactly one place: on a finished roll, in the waste or still on the
@@ -14,9 +15,13 @@ None.
    and changes nothing.
 6. Every rejected record is listed, and a line that its reason cites is the one where that thing
    happened.
-7. A range such as `500mm..600mm` in a defect's record is either traced or refused, never passed over
-   as a note.
+7. A range such as `500mm..600mm` in a `defect` or `found` record is either traced or refused, never
+   passed over as a note.
 8. No roll is called waste, however it's capitalised.
+9. A found defect marks exactly the paper that was at that place on that roll at that line, and for
+   `across reel` the paper beside it. No other paper is marked.
+10. A trace shows every bit of a defect exactly once, and agrees with the report.
+11. A log that was accepted before `found` and `--trace` were added gives the same report.
 
 ## Other rules
 - A rewind swaps a roll's ends, never its edges, and rolls are spliced front edge to front edge.
@@ -29,13 +34,18 @@ None.
 - A name can't hold a character that Unicode lists as blank or invisible, such as a no-break space or
   a zero-width joiner. A reason shows one by its number. Notes and comments may hold them.
 - Reels and rolls share one set of names, and a name is never given twice, even after its paper is gone.
-- A defect's name only has to be unique on its reel. Defects may overlap.
-- A defect has a size in both directions, and fits on its reel. It can't be located on a roll.
+- A defect's name only has to be new on each reel that it reaches, and is then taken on each. A found
+  defect may reach one reel twice, and doesn't reach one that it only touches. Defects may overlap.
+- A defect has a size in both directions. A `defect` record has to fit on its reel as that was made,
+  and can't name a roll. A `found` record has to fit on what's left of its reel or roll.
+- A `found` record is rejected for the first of these that applies: its reel or roll is unknown, that
+  is used up, the defect doesn't fit, it's `across reel` and crosses a splice, or its name is taken.
+  The last cites the earliest clash.
 - Only `0` to `9` count as the digit that makes two dots in a note a range, as only they make a distance.
 - A defect that only touches a cut or a knife stays on its own side.
 - Cuts and splices use up no paper. Log any loss with `scrap` or a `waste` lane.
 - Stretches are never merged: paper that's cut and spliced together again shows two stretches, and a
-  defect on that splice shows as two parts.
+  defect on that splice shows as two parts. One that's `across reel` can't cross it.
 - A record may name a roll more than once, and takes its next paper each time.
 - Records after a rejected one are checked as if it weren't there. One that cites a roll which a
   rejected record would have made points to that line, or to the latest if there are several.
