@@ -12,13 +12,25 @@ pub data Stretch {
   is_reversed: Bool,  // The end that was nearer the reel's core is now the outer one.
 }
 
+// A milestone is the distance from the core to every 64th splice. They let a position be found
+// without adding up all the stretches before it. One at each splice would slow winding by a third.
+const milestone_gap = 64
+
+// Whether the stretch with this index begins at a milestone.
+fn is_milestone(at: Size) -> Bool { at % milestone_gap == 0 and at > 0 }
+
 // The stretches run from the core outward, with a splice between each and the next.
 pub type Winding {
   pub readonly width: Extent,
   pub readonly length: Position,
   pub readonly stretches: List<Stretch>,
+  milestones: List<Position> = [],
 }
   claim @length == total_length(@stretches)
+  claim @milestones.size == max(@stretches.size - 1, 0) / milestone_gap
+  claim every at, milestone in @milestones {
+    milestone == total_length(@stretches[..(at + 1) * milestone_gap])
+  }
   claim every stretch in @stretches { stretch.across.end - stretch.across.start == @width }
 
 // One square micrometre of a reel. The claims follow each of them through every operation.
@@ -168,6 +180,7 @@ pub fn Winding.wind_from(edit self, edit source: Winding, length: Extent) {
   // Waiting until the count drops below a power of two keeps small cuts from a long roll cheap.
   if source.stretches.size.bit_width() < stretches_before.bit_width() {
     source.stretches.shrink_to_fit()
+    source.milestones.shrink_to_fit()
   }
 }
 
@@ -185,6 +198,8 @@ fn Winding.unwind_stretch(edit self, max_length: Extent) -> Stretch {
     (kept, cut_off) = outer.split(max_length)
     @stretches.push(kept)
     outer = cut_off
+  } else if is_milestone(@stretches.size) {
+    _ = @milestones.pop()
   }
 
   @length -= outer.along.size()
@@ -205,8 +220,44 @@ fn Winding.wind_on(edit self, stretch: Stretch) {
     }
   }
 
+  if is_milestone(@stretches.size) { @milestones.push(@length) }
   @stretches.push(stretch)
   @length += stretch.along.size()
+}
+
+// The paper that lies between two distances from the core, at its full width.
+pub fn Winding.section(self, between: Span) -> Winding {
+  require between.end <= @length
+
+  claim result.length == between.size() and result.width == @width
+  claim every along in 0..between.size() {
+    every across: Int {
+      origin(result.stretches, along, across) == origin(@stretches, between.start + along, across)
+    }
+  }
+
+  var section = Winding.empty(@width)
+  passed = @milestones.partition_point(milestone => milestone <= between.start)
+  var at = passed * milestone_gap, start = if passed == 0 { 0 } else { @milestones[passed - 1] }
+  while start < between.end {
+    stretch = @stretches[at]
+    end = start + stretch.along.size()
+    if end > between.start {
+      part = Span { start: max(between.start, start) - start, end: min(between.end, end) - start }
+      section.wind_on(stretch.shortened(part))
+    }
+
+    start = end
+    at += 1
+  }
+
+  section
+}
+
+// The part that lies between two distances from the stretch's inner end.
+fn Stretch.shortened(self, between: Span) -> Stretch {
+  start = if @is_reversed { @along.end - between.end } else { @along.start + between.start }
+  Stretch { ..self, along: Span { start, end: start + between.size() } }
 }
 
 // The part of the paper that lies between two knives, along its whole length.
