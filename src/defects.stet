@@ -9,7 +9,14 @@ import ./windings { Spot, Stretch, Winding, copies, origin, total_length }
 // A rectangle on a reel or a roll.
 pub data Area { along: Span, across: Span }
 
-pub data Defect { name: Text, area: Area, note: Text }
+// A defect that was found across a splice is kept as one of these for each stretch that it was on.
+pub data Defect {
+  name: Text,
+  area: Area,
+  note: Text,
+  found_on: Text? = none,  // The reel or roll that its record named, if that was a `found`.
+  crosses_splice: Bool = false,
+}
 
 // A reel as the paper machine made it.
 pub data Reel { name: Text, area: Area, defects: List<Defect> = [] }
@@ -183,6 +190,7 @@ spec fn probe_for(stretches: [Stretch], width: Int, spot: Spot, defect: Int) -> 
 }
 
 pub fn Mark.is_whole(self, defect: Defect) -> Bool {
-  @area.along.size() == defect.area.along.size()
+  not defect.crosses_splice
+    and @area.along.size() == defect.area.along.size()
     and @area.across.size() == defect.area.across.size()
 }

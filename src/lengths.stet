@@ -15,6 +15,13 @@ pub data Span { start: Position, end: Position } where start < end
 
 pub fn Span.size(self) -> Extent { @end - @start }
 
+// The same paper, measured from the other end of a roll that's this long.
+pub fn Span.mirrored(self, length: Int) -> Span {
+  require @end <= length
+
+  Span { start: length - @end, end: length - @start }
+}
+
 pub type Unreadable = not_a_distance | too_fine | too_large
 
 // Reads a distance such as "12.5m" or "300mm", and never rounds it.

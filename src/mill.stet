@@ -1,11 +1,11 @@
 // All the paper that the log has spoken of so far, and the rules for changing it.
-part pulls, reasons, rewinds, rules
+part findings, pulls, reasons, rewinds, rules
 
 import ./defects { Area, Defect, Reel }
 import ./lengths { Extent, Span }
-import ./records { Feed, Lane, NewDefect, NewReel, Record, Run, Target }
+import ./records { Feed, Finding, Lane, NewDefect, NewReel, Record, Run, Target }
 import ./rejections { Rejection }
-import ./windings { Spot, Winding, copies, origin }
+import ./windings { Spot, Stretch, Winding, copies, origin, total_length }
 
 pub type Kind = reel(Size) | roll(Text) | waste
 
@@ -80,6 +80,9 @@ pub fn Mill.apply(edit self, record: Record, line: Int) {
   claim if succeeds and record is :reel(reel) { (old self).gains_reel(reel, self) }
   claim if succeeds and record is :defect(defect) { (old self).gains_defect(defect, self) }
 
+  // An accepted finding marks the paper that's at its place, once, and nothing else changes.
+  claim if succeeds and record is :found(finding) { (old self).gains_finding(finding, self) }
+
   // What an accepted record does is put down to its line, and nothing else is.
   claim if succeeds { (old self).dates_changes(line, self) }
 
@@ -92,6 +95,7 @@ pub fn Mill.apply(edit self, record: Record, line: Int) {
   match record {
     :reel(reel) => @add_reel(reel, line)
     :defect(defect) => @add_defect(defect, line)
+    :found(finding) => @add_finding(finding, line)
     :run(run) => @run_winder(run, line)
   }
 }

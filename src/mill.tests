@@ -102,7 +102,7 @@ test "a record can only cite what's known" {
   expect reason(["rewind A into A"]) == "unknown reel or roll A"
   expect reason(["defect D on r along 0m..1m across 0mm..1mm"]) == "unknown reel r"
   expect reason(["rewind R into A", "defect D on A along 0m..1m across 0mm..1mm"])
-    == "A is a roll, but a defect is located on its original reel"
+    == "A is a roll, but a defect is located on its original reel (log it with 'found')"
 }
 
 test "a name is given once" {
@@ -120,6 +120,42 @@ test "a defect has to fit on its reel as it was made" {
   area = each("along 0m..100.001m across 0mm..1mm", "along 0m..1m across 9mm..11mm")
   expect reason(["defect D on R {area}"])
     == "the defect doesn't fit on R, which is 100m long and 10mm wide"
+}
+
+test "a finding has to fit on what's left of its reel or roll" {
+  from = each("core", "outer end")
+  cut: List<Str> = ["slit R 60m into A 4mm, waste rest", "scrap A 10m"]
+  expect reason(cut + ["found F on A from {from} 0m..50m across 0mm..4mm"]) == "accepted"
+  expect reason(cut + ["found F on R from {from} 0m..40m across 0mm..10mm"]) == "accepted"
+  expect reason(cut + ["found F on R from {from} 1m..41m across 0mm..1mm"])
+    == "the defect doesn't fit on R, which is 40m long and 10mm wide"
+  area = each(
+    "0m..50.000001m across 0mm..1mm",
+    "0m..1m across 0mm..4.001mm",
+    "0m..9223372036854.775807m across 0mm..1mm",
+  )
+  expect reason(cut + ["found F on A from {from} {area}"])
+    == "the defect doesn't fit on A, which is 50m long and 4mm wide"
+}
+
+test "a finding's name is taken on each reel that it reaches, and not on one that it touches" {
+  splice = "splice R + S into A"
+  on_s = "defect F on S along 0m..1m across 0mm..1mm"
+  touching = "found F on A from core 99m..100m across 0mm..1mm"
+  crossing = "found F on A from core 99m..101m across 0mm..1mm"
+  expect reason([splice, on_s, touching]) == "accepted"
+  expect reason([splice, touching, on_s]) == "accepted"
+  expect reason([splice, on_s, crossing]) == "this reel's defect F was already logged on line 5"
+  expect reason([splice, crossing, on_s]) == "this reel's defect F was already logged on line 5"
+  expect reason(["splice R 100m + S into A", touching, touching])
+    == "this reel's defect F was already logged on line 5"
+}
+
+test "a finding that reaches one reel twice doesn't clash with itself" {
+  expect reason([
+    "splice R 10m + S 1m + R into A",
+    "found F on A from core 9m..12m across 0mm..1mm",
+  ]) == "accepted"
 }
 
 test "widths have to match" {

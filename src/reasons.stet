@@ -7,6 +7,7 @@ spec fn Mill.bears_out(self, rejection: Rejection, record: Record, line: Int) ->
       and name == reel.name
       and @line_that_named(name) == cited
     :defect(defect) => @bears_out_defect(rejection, defect)
+    :found(finding) => @bears_out_finding(rejection, finding)
     :run(run) => @bears_out_feeds(rejection, run.feeds, line)
       or bears_out_widths(rejection, run.lanes, @fed_width(run))
       or @bears_out_names(rejection, run.lanes, line)
@@ -34,6 +35,34 @@ spec fn Mill.bears_out_defect(self, rejection: Rejection, defect: NewDefect) -> 
       and any reel in @reels { reel.name == name and reel.area == whole }
     else => false
   }
+}
+
+// A finding's reason also has to be the first that applies.
+spec fn Mill.bears_out_finding(self, rejection: Rejection, finding: Finding) -> Bool {
+  source = finding.source
+  index = @piece_by_name.get(source) else return rejection == :unknown_source(source)
+  piece = @pieces.get(index) else return false
+  winding = piece.winding
+  if winding.length == 0 {
+    return rejection is :found_too_late(name, cited)
+      and name == source
+      and piece.last_unwound_on == cited
+  }
+
+  if not fits(finding, winding) {
+    return rejection == :off_the_roll(source, winding.length, winding.width)
+  }
+
+  :defect_repeated(name, cited) = rejection else return false
+  name == finding.name
+    and (any reel in 0..@reels.size {
+      reaches(finding, winding, reel) and @defect_lines.get((reel, name)) == cited
+    })
+    and every reel in 0..@reels.size {
+      if reaches(finding, winding, reel) and @defect_lines.get((reel, name)) is some(logged_on) {
+        cited <= logged_on
+      }
+    }
 }
 
 spec fn Mill.bears_out_feeds(self, rejection: Rejection, feeds: [Feed], line: Int) -> Bool {

@@ -4,10 +4,15 @@ import ./defects { Area }
 import ./lengths { Extent, Position, Span, in_metres }
 import ./lengths
 
-pub type Record = reel(NewReel) | defect(NewDefect) | run(Run)
+pub type Record = reel(NewReel) | defect(NewDefect) | found(Finding) | run(Run)
 
 pub data NewReel { name: Text, length: Extent, width: Extent }
 pub data NewDefect { name: Text, reel: Text, area: Area, note: Text }
+
+// A defect that's located on a roll, or on what's left of a reel, as that stands now.
+pub data Finding { name: Text, source: Text, from: End, along: Span, across: Span, note: Text }
+
+pub type End = core | outer_end
 
 // Every operation is one run of a winder. The feeds are unwound one after another, spliced, and
 // wound onto a new core for each lane. So the paper is turned once, however much is done to it.
@@ -59,13 +64,14 @@ type Words { rest: Str }
 fn Words.record(edit self) -> Record {
   if @accept("reel") { return :reel(@reel()) }
   if @accept("defect") { return :defect(@defect()) }
+  if @accept("found") { return :found(@finding()) }
   if @accept("rewind") { return :run(@into_one_roll([Feed { name: @source() }])) }
   if @accept("cut") { return :run(@cut()) }
   if @accept("splice") { return :run(@splice()) }
   if @accept("slit") { return :run(@slit()) }
   if @accept("scrap") { return :run(@scrap()) }
 
-  fail @expected("reel, defect, rewind, cut, splice, slit or scrap")
+  fail @expected("reel, defect, found, rewind, cut, splice, slit or scrap")
 }
 
 fn Words.reel(edit self) -> NewReel {
@@ -84,15 +90,37 @@ fn Words.defect(edit self) -> NewDefect {
   along = @span()
   @require_word("across")
   area = Area { along, across: @span() }
+  NewDefect { name, reel, area, note: @note() }
+}
 
-  // A note keeps any #, as in "mark from felt #2".
+fn Words.finding(edit self) -> Finding {
+  name = @name("a name for the defect")
+  @require_word("on")
+  source = @source()
+  @require_word("from")
+  from = @end()
+  along = @span()
+  @require_word("across")
+  across = @span()
+  Finding { name, source, from, along, across, note: @note() }
+}
+
+fn Words.end(edit self) -> End {
+  if @accept("core") { return :core }
+  if not @accept("outer") { fail @expected("'core' or 'outer end'") }
+  @require_word("end")
+  :outer_end
+}
+
+// A note keeps any #, as in "mark from felt #2".
+fn Words.note(edit self) -> Text {
   note = @rest.trim().replace("\t", " ")
   if has_range(note) {
     fail Malformed { reason: "a note can't hold a range (log each area as its own defect)" }
   }
 
   @rest = ""
-  NewDefect { name, reel, area, note }
+  note
 }
 
 // A range in a note wouldn't be traced, so a roll that got just that paper would look clean.

@@ -28,6 +28,23 @@ test "a defect, whose note runs to the end of the line" {
     == :defect(NewDefect { name: "D", reel: "R", area, note: "" })
 }
 
+test "a finding is measured from either end, and has a note like a defect's" {
+  (words, from) = each(("core", End.core), ("outer\tend", End.outer_end))
+  (along, across) = (Span { start: metre, end: 2 * metre }, Span { start: 0, end: 500 })
+  note = each("", "hole, felt #2")
+  expect parse("found F on A from {words} 1m..2m across 0mm..0.5mm  {note} ")
+    == :found(Finding { name: "F", source: "A", from, along, across, note })
+}
+
+test "a malformed finding says what was expected" {
+  expect reason("found F on A along 1m..2m") == "expected 'from', but found 'along'"
+  expect reason("found F on A from 1m..2m") == "expected 'core' or 'outer end', but found '1m..2m'"
+  expect reason("found F on A from outer 1m..2m") == "expected 'end', but found '1m..2m'"
+  expect reason("found F on A from core 1m..2m") == "expected 'across', but the record ends"
+  expect reason("found F on A from outer end 2m..1m across 0m..1m")
+    == "expected a range that ends above its start, but found '2m..1m'"
+}
+
 test "each operation is a run of the winder" {
   all_of_a = Feed { name: "A" }
   some_of_b = Feed { name: "B", length: 5 * metre }
@@ -43,7 +60,7 @@ test "each operation is a run of the winder" {
 
 test "a malformed record says what was expected" {
   expect reason("unwind A")
-    == "expected reel, defect, rewind, cut, splice, slit or scrap, but found 'unwind'"
+    == "expected reel, defect, found, rewind, cut, splice, slit or scrap, but found 'unwind'"
   expect reason("reel R width 1m") == "expected 'length', but found 'width'"
   expect reason("reel R length 0m width 1m")
     == "expected a length above zero, such as 1200.5m, but found '0m'"
@@ -83,7 +100,7 @@ test "a character that can't be seen doesn't make a new name" {
 // As where two logs that were saved on Windows have been joined.
 test "a reason shows the character that spoiled a word" {
   expect reason("\u{feff}scrap R")
-    == "expected reel, defect, rewind, cut, splice, slit or scrap, but found "
+    == "expected reel, defect, found, rewind, cut, splice, slit or scrap, but found "
       + "'<invisible U+FEFF>scrap'"
 }
 
@@ -92,6 +109,8 @@ const places_for_names = [
   "reel ? length 1m width 1m",
   "defect ? on R along 0m..1m across 0m..1m",
   "defect D on ? along 0m..1m across 0m..1m",
+  "found ? on R from core 0m..1m across 0m..1m",
+  "found F on ? from outer end 0m..1m across 0m..1m",
   "rewind ? into A",
   "rewind R into ?",
   "cut ? 1m into A",
@@ -134,6 +153,10 @@ const places_for_distances = [
   "defect D on R along 0m..? across 0m..1m",
   "defect D on R along 0m..1m across ?..1m",
   "defect D on R along 0m..1m across 0m..?",
+  "found F on R from core ?..1m across 0m..1m",
+  "found F on R from outer end 0m..? across 0m..1m",
+  "found F on R from core 0m..1m across ?..1m",
+  "found F on R from core 0m..1m across 0m..?",
   "cut R ? into A",
   "splice R + S ? into A",
   "slit R ? into A rest",
@@ -152,13 +175,15 @@ test "wherever a distance can't be held exactly, the reason says why" (number: u
 }
 
 const defect_with_no_note = "defect D on R along 1m..2m across 0mm..1mm"
+const finding_with_no_note = "found F on A from core 1m..2m across 0mm..1mm"
 const range_in_note = "a note can't hold a range (log each area as its own defect)"
 
 test "a range after a defect's area is refused, whatever is around it" (from: u16, to: u16) {
   before = each(" ", ",", ", ", "+", "\t", " and along ", " # ", " felt #2 (", " fades... é ")
   unit = each("m", "mm", ".5m", "")
   after = each("", ")", " or so..", " # checked")
-  expect reason("{defect_with_no_note}{before}{from}{unit}..{to}{unit}{after}") == range_in_note
+  record = each(defect_with_no_note, finding_with_no_note)
+  expect reason("{record}{before}{from}{unit}..{to}{unit}{after}") == range_in_note
 }
 
 test "a short note is kept as it is, unless it has two dots and then a digit" {

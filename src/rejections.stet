@@ -9,6 +9,8 @@ pub type Rejection =
   | name_taken(name: Text, line: Int)
   | defect_repeated(name: Text, line: Int)
   | off_the_reel(name: Text, reel: Area)
+  | found_too_late(name: Text, line: Int)
+  | off_the_roll(name: Text, length: Int, width: Int)
   | used_up(name: Text, line: Int)
   | overdrawn(name: Text, left: Int, line: Int)
   | too_short(name: Text, left: Int, length_as_made: Int)
@@ -21,12 +23,14 @@ pub fn Rejection.reason(self) -> Text {
   match self {
     :unknown_source(name) => "unknown reel or roll {name}"
     :unknown_reel(name) => "unknown reel {name}"
-    :not_a_reel(name) => "{name} is a roll, but a defect is located on its original reel"
+    :not_a_reel(name) =>
+      "{name} is a roll, but a defect is located on its original reel (log it with 'found')"
     :name_taken(name, line) => "the name {name} was already given on line {line}"
     :defect_repeated(name, line) => "this reel's defect {name} was already logged on line {line}"
-    :off_the_reel(name, reel) =>
-      "the defect doesn't fit on {name}, which is {in_metres(reel.along.size())} long and "
-        + "{in_millimetres(reel.across.size())} wide"
+    :off_the_reel(name, reel) => does_not_fit(name, reel.along.size(), reel.across.size())
+    :found_too_late(name, line) =>
+      "{name} was used up on line {line}, so log the defect before that line"
+    :off_the_roll(name, length, width) => does_not_fit(name, length, width)
     :used_up(name, line) => "material used twice: {name} was used up on line {line}"
     :overdrawn(name, left, line) =>
       "material used twice: {name} has only {in_metres(left)} left after line {line}"
@@ -45,4 +49,9 @@ pub fn Rejection.reason(self) -> Text {
         + "for (list any trim as waste)"
     :too_long_to_count => "the spliced length is over {in_metres(Int.max_value())}"
   }
+}
+
+fn does_not_fit(name: Str, length: Int, width: Int) -> Text {
+  "the defect doesn't fit on {name}, which is {in_metres(length)} long and "
+    + "{in_millimetres(width)} wide"
 }

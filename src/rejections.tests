@@ -63,7 +63,9 @@ fn History.mark(edit self, name: Name, reel: Name, line: Int) {
   past = @of(reel)
   :made(is_reel, _) = past.first()?.deed else fail @unknown("reel", reel)
   if not is_reel {
-    fail Refusal { reason: "{reel} is a roll, but a defect is located on its original reel" }
+    fail Refusal {
+      reason: "{reel} is a roll, but a defect is located on its original reel (log it with 'found')",
+    }
   }
 
   if past.first_where(event => event.deed == :marked(name)) is some(earlier) {

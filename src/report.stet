@@ -73,13 +73,11 @@ fn defect_table(winding: Winding, reels: [IndexedReel]) -> Text {
 
 fn defect_row(mark: Mark, roll_length: Int, reel: IndexedReel) -> List<Text> {
   defect = reel.defects[mark.defect]
-  from_core = mark.area.along
-  from_outer_end = Span { start: roll_length - from_core.end, end: roll_length - from_core.start }
   [
     defect.name,
     reel.name,
-    from_core.in_metres(),
-    from_outer_end.in_metres(),
+    mark.area.along.in_metres(),
+    mark.area.along.mirrored(roll_length).in_metres(),
     mark.area.across.in_millimetres(),
     if mark.is_whole(defect) { "whole" } else { "part" },
     defect.note,

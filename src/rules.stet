@@ -165,11 +165,74 @@ spec fn Mill.gains_defect(self, defect: NewDefect, after: Mill) -> Bool {
     }
 }
 
+spec fn fits(finding: Finding, winding: Winding) -> Bool {
+  finding.along.end <= winding.length and finding.across.end <= winding.width
+}
+
+// How far from the core a finding begins.
+spec fn inner_end(finding: Finding, winding: Winding) -> Int {
+  if finding.from is :core { finding.along.start } else { winding.length - finding.along.end }
+}
+
+spec fn outer_end(finding: Finding, winding: Winding) -> Int {
+  if finding.from is :core { finding.along.end } else { winding.length - finding.along.start }
+}
+
+// Whether this spot of a reel is the paper at some place in the finding.
+spec fn is_found(finding: Finding, winding: Winding, spot: Spot) -> Bool {
+  any along in inner_end(finding, winding)..outer_end(finding, winding) {
+    any across in finding.across.start..finding.across.end {
+      origin(winding.stretches, along, across) == spot
+    }
+  }
+}
+
+spec fn reaches(finding: Finding, winding: Winding, reel: Int) -> Bool {
+  any spot: Spot { spot.reel == reel and is_found(finding, winding, spot) }
+}
+
+spec fn crosses_splice(finding: Finding, winding: Winding) -> Bool {
+  any at in 1..winding.stretches.size {
+    inner_end(finding, winding)
+      < total_length(winding.stretches[..at])
+      < outer_end(finding, winding)
+  }
+}
+
+// How many defects of this name a spot is in.
+spec fn times_named(reels: [Reel], name: Str, spot: Spot) -> Int {
+  reel = reels.get(spot.reel) else return 0
+  reel.defects.count(defect => defect.name == name and defect.area.covers(spot.along, spot.across))
+}
+
+// Whether all that's new in `after` is this defect, and it's on just the paper that was found.
+spec fn Mill.gains_finding(self, finding: Finding, after: Mill) -> Bool {
+  winding = @winding_of(finding.source) else return false
+  after.pieces == @pieces
+    and after.reels.size == @reels.size
+    and keeps_defects(@reels, after.reels)
+    and (every number, was in @reels {
+      every at, defect in after.reels[number].defects {
+        if at >= was.defects.size {
+          defect.name == finding.name
+            and defect.note == finding.note
+            and defect.found_on == finding.source
+            and defect.crosses_splice == crosses_splice(finding, winding)
+        }
+      }
+    })
+    and every spot: Spot {
+      times_named(after.reels, finding.name, spot)
+        == times_named(@reels, finding.name, spot) + Int(is_found(finding, winding, spot))
+    }
+}
+
 // Whether `after` is this mill with the record carried out, and nothing else done to it.
 pub spec fn Mill.leads_to(self, record: Record, after: Mill) -> Bool {
   match record {
     :reel(reel) => @gains_reel(reel, after)
     :defect(defect) => @gains_defect(defect, after)
+    :found(finding) => @gains_finding(finding, after)
     :run(run) => @is_run_to(run, after.pieces) and after.reels == @reels
   }
 }
@@ -211,6 +274,13 @@ spec fn Mill.allows(self, record: Record) -> Bool {
   match record {
     :reel(reel) => not @piece_by_name.has(reel.name)
     :defect(defect) => any reel in @reels { reel.name == defect.reel and is_new_on(defect, reel) }
+    :found(finding) => @winding_of(finding.source) is some(winding)
+      and fits(finding, winding)
+      and every number, reel in @reels {
+        if reaches(finding, winding, number) {
+          every earlier in reel.defects { earlier.name != finding.name }
+        }
+      }
     :run(run) => @can_splice(run.feeds, @fed_width(run))
       and fill(run.lanes, @fed_width(run))
       and @are_new(run.lanes)

@@ -84,7 +84,7 @@ fn Tracer.explain(self, rejection: Rejection) -> Text {
 fn names_given(record: Record) -> List<Text> {
   match record {
     :reel(reel) => [reel.name]
-    :defect(_) => []
+    :defect(_) | :found(_) => []
     :run(run) =>
       run.lanes.filter_map(lane => if lane.target is :roll(name) { some(name) } else { none })
   }
