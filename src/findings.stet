@@ -29,7 +29,8 @@ fn Mill.paper_at(self, finding: Finding) -> List<Stretch> {
     fail Rejection.found_too_late(source, used_up_on)
   }
 
-  if finding.along.end > winding.length or finding.across.end > winding.width {
+  if finding.along.end > winding.length
+      or (finding.across is some(across) and across.end > winding.width) {
     fail Rejection.off_the_roll(source, winding.length, winding.width)
   }
 
@@ -38,7 +39,10 @@ fn Mill.paper_at(self, finding: Finding) -> List<Stretch> {
     :outer_end => finding.along.mirrored(winding.length)
   }
 
-  winding.section(from_core).lane(finding.across).stretches
+  section = winding.section(from_core)
+  if finding.across is some(across) { return section.lane(across).stretches }
+  [only] = section.stretches else fail Rejection.across_a_splice
+  [Stretch { ..only, across: @reels[only.reel].area.across }]
 }
 
 // The first line that gave this name to a defect on any of these stretches' reels.

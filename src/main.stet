@@ -14,7 +14,8 @@ import ./tracer { Problem, Tracer }
 //
 //   reel R1 length 9000m width 4100mm
 //   defect D1 on R1 along 10m..12.5m across 400mm..450mm any note
-//   found F1 on R1 from outer end 3m..4m across 0mm..50mm any note
+//   found F1 on R1 from core 10m..12m across 0mm..50mm any note
+//   found F2 on R1 from outer end 3m..4m across reel any note
 //   slit R1 5000m into waste 100mm, A 2000mm, B rest
 //   cut A 1200m into C
 //   splice A + B 300m into D

@@ -209,3 +209,18 @@ test "a defect can't be found on a roll that's used up" with scenarios {
       == rejection_of_one("line 4: A was used up on line 3, so log the defect before that line")
   })
 }
+
+test "a defect across the reel may touch a splice, but not cross it" with scenarios {
+  input = """
+    reel R1 length 100m width 1000mm
+    cut R1 30m into A
+    cut R1 20m into B
+    splice A + B into C
+    found F1 on C from core 29m..30m across reel
+    found F2 on C from core 29m..31m across reel
+    """
+  with_tool(() => {
+    expect run_command("", input: input)
+      == rejection_of_one("line 6: a defect across the reel can't cross a splice")
+  })
+}

@@ -158,6 +158,21 @@ test "a finding that reaches one reel twice doesn't clash with itself" {
   ]) == "accepted"
 }
 
+test "a finding is rejected for the first reason that applies" {
+  on_r = "defect F on R along 0m..1m across 0mm..1mm"
+  spliced: List<Str> = [on_r, "splice R + S into A"]
+  too_long = "found F on A from core 99m..151m across reel"
+  expect reason([on_r, too_long]) == "unknown reel or roll A"
+  expect reason(spliced + ["scrap A 1m", "scrap A", too_long])
+    == "A was used up on line 7, so log the defect before that line"
+  expect reason(spliced + [too_long])
+    == "the defect doesn't fit on A, which is 150m long and 10mm wide"
+  expect reason(spliced + ["found F on A from core 99m..150m across reel"])
+    == "a defect across the reel can't cross a splice"
+  expect reason(spliced + ["found F on A from core 99m..100m across reel"])
+    == "this reel's defect F was already logged on line 4"
+}
+
 test "widths have to match" {
   expect reason(["splice R + N into A"])
     == "N is 8mm wide, so it can't be spliced to paper that's 10mm wide"

@@ -53,13 +53,17 @@ spec fn Mill.bears_out_finding(self, rejection: Rejection, finding: Finding) -> 
     return rejection == :off_the_roll(source, winding.length, winding.width)
   }
 
+  if finding.across is none and crosses_splice(finding, winding) {
+    return rejection is :across_a_splice
+  }
+
   :defect_repeated(name, cited) = rejection else return false
   name == finding.name
     and (any reel in 0..@reels.size {
-      reaches(finding, winding, reel) and @defect_lines.get((reel, name)) == cited
+      @reaches(finding, winding, reel) and @defect_lines.get((reel, name)) == cited
     })
     and every reel in 0..@reels.size {
-      if reaches(finding, winding, reel) and @defect_lines.get((reel, name)) is some(logged_on) {
+      if @reaches(finding, winding, reel) and @defect_lines.get((reel, name)) is some(logged_on) {
         cited <= logged_on
       }
     }

@@ -9,8 +9,9 @@ pub type Record = reel(NewReel) | defect(NewDefect) | found(Finding) | run(Run)
 pub data NewReel { name: Text, length: Extent, width: Extent }
 pub data NewDefect { name: Text, reel: Text, area: Area, note: Text }
 
-// A defect that's located on a roll, or on what's left of a reel, as that stands now.
-pub data Finding { name: Text, source: Text, from: End, along: Span, across: Span, note: Text }
+// A defect that's located on a roll, or on what's left of a reel, as that stands now. With no
+// `across`, it runs the full width of its original reel.
+pub data Finding { name: Text, source: Text, from: End, along: Span, across: Span?, note: Text }
 
 pub type End = core | outer_end
 
@@ -101,7 +102,7 @@ fn Words.finding(edit self) -> Finding {
   from = @end()
   along = @span()
   @require_word("across")
-  across = @span()
+  across = if @accept("reel") { none } else { some(@span()) }
   Finding { name, source, from, along, across, note: @note() }
 }
 

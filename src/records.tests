@@ -36,6 +36,13 @@ test "a finding is measured from either end, and has a note like a defect's" {
     == :found(Finding { name: "F", source: "A", from, along, across, note })
 }
 
+test "a finding from either end may be across the reel" {
+  (words, from) = each(("core", End.core), ("outer end", End.outer_end))
+  along = Span { start: metre, end: 2 * metre }
+  expect parse("found F on A from {words} 1m..2m across reel wrinkle")
+    == :found(Finding { name: "F", source: "A", from, along, across: none, note: "wrinkle" })
+}
+
 test "a malformed finding says what was expected" {
   expect reason("found F on A along 1m..2m") == "expected 'from', but found 'along'"
   expect reason("found F on A from 1m..2m") == "expected 'core' or 'outer end', but found '1m..2m'"
@@ -176,13 +183,14 @@ test "wherever a distance can't be held exactly, the reason says why" (number: u
 
 const defect_with_no_note = "defect D on R along 1m..2m across 0mm..1mm"
 const finding_with_no_note = "found F on A from core 1m..2m across 0mm..1mm"
+const across_the_reel = "found F on A from outer end 1m..2m across reel"
 const range_in_note = "a note can't hold a range (log each area as its own defect)"
 
 test "a range after a defect's area is refused, whatever is around it" (from: u16, to: u16) {
   before = each(" ", ",", ", ", "+", "\t", " and along ", " # ", " felt #2 (", " fades... é ")
   unit = each("m", "mm", ".5m", "")
   after = each("", ")", " or so..", " # checked")
-  record = each(defect_with_no_note, finding_with_no_note)
+  record = each(defect_with_no_note, finding_with_no_note, across_the_reel)
   expect reason("{record}{before}{from}{unit}..{to}{unit}{after}") == range_in_note
 }
 

@@ -11,6 +11,7 @@ pub type Rejection =
   | off_the_reel(name: Text, reel: Area)
   | found_too_late(name: Text, line: Int)
   | off_the_roll(name: Text, length: Int, width: Int)
+  | across_a_splice
   | used_up(name: Text, line: Int)
   | overdrawn(name: Text, left: Int, line: Int)
   | too_short(name: Text, left: Int, length_as_made: Int)
@@ -31,6 +32,7 @@ pub fn Rejection.reason(self) -> Text {
     :found_too_late(name, line) =>
       "{name} was used up on line {line}, so log the defect before that line"
     :off_the_roll(name, length, width) => does_not_fit(name, length, width)
+    :across_a_splice => "a defect across the reel can't cross a splice"
     :used_up(name, line) => "material used twice: {name} was used up on line {line}"
     :overdrawn(name, left, line) =>
       "material used twice: {name} has only {in_metres(left)} left after line {line}"

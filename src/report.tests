@@ -27,6 +27,31 @@ test "a spliced roll lists its stretches and its defects from the core" {
     """
 }
 
+test "a defect across the reel is also on the paper that lay beside it" {
+  expect report_of([
+    "reel R length 100m width 10mm",
+    "slit R into waste 1mm, A 4mm, B rest",
+    "found F on A from core 1m..2m across reel",
+  ]) == """
+    Roll A: 100m long, 4mm wide, made on line 2
+      stretch  from core  reel  along reel  across reel  direction
+      1        0m..100m   R     0m..100m    1mm..5mm     reversed
+      defect  reel  from core  from outer end  across    extent  note
+      F       R     1m..2m     98m..99m        0mm..4mm  part
+
+    Roll B: 100m long, 5mm wide, made on line 2
+      stretch  from core  reel  along reel  across reel  direction
+      1        0m..100m   R     0m..100m    5mm..10mm    reversed
+      defect  reel  from core  from outer end  across    extent  note
+      F       R     1m..2m     98m..99m        0mm..5mm  part
+
+    Waste
+      line  reel  along reel  across reel  defects
+      2     R     0m..100m    0mm..1mm     F (part)
+
+    """
+}
+
 test "leftovers and waste account for the rest of a reel and its defects" {
   expect report_of([
     "reel R length 100m width 10mm",

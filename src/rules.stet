@@ -166,7 +166,7 @@ spec fn Mill.gains_defect(self, defect: NewDefect, after: Mill) -> Bool {
 }
 
 spec fn fits(finding: Finding, winding: Winding) -> Bool {
-  finding.along.end <= winding.length and finding.across.end <= winding.width
+  finding.along.end <= winding.length and (finding.across?.end else 0) <= winding.width
 }
 
 // How far from the core a finding begins.
@@ -178,17 +178,24 @@ spec fn outer_end(finding: Finding, winding: Winding) -> Int {
   if finding.from is :core { finding.along.end } else { winding.length - finding.along.start }
 }
 
-// Whether this spot of a reel is the paper at some place in the finding.
-spec fn is_found(finding: Finding, winding: Winding, spot: Spot) -> Bool {
+// Whether this spot of a reel is the paper at some place in the finding, or for one that's across
+// the reel, lay beside that paper.
+spec fn Mill.is_found(self, finding: Finding, winding: Winding, spot: Spot) -> Bool {
   any along in inner_end(finding, winding)..outer_end(finding, winding) {
-    any across in finding.across.start..finding.across.end {
-      origin(winding.stretches, along, across) == spot
+    match finding.across {
+      some(span) => any across in span.start..span.end {
+        origin(winding.stretches, along, across) == spot
+      }
+      none => origin(winding.stretches, along, 0) is some(edge)
+        and edge.reel == spot.reel
+        and edge.along == spot.along
+        and was_made(@reels, spot)
     }
   }
 }
 
-spec fn reaches(finding: Finding, winding: Winding, reel: Int) -> Bool {
-  any spot: Spot { spot.reel == reel and is_found(finding, winding, spot) }
+spec fn Mill.reaches(self, finding: Finding, winding: Winding, reel: Int) -> Bool {
+  any spot: Spot { spot.reel == reel and @is_found(finding, winding, spot) }
 }
 
 spec fn crosses_splice(finding: Finding, winding: Winding) -> Bool {
@@ -223,7 +230,7 @@ spec fn Mill.gains_finding(self, finding: Finding, after: Mill) -> Bool {
     })
     and every spot: Spot {
       times_named(after.reels, finding.name, spot)
-        == times_named(@reels, finding.name, spot) + Int(is_found(finding, winding, spot))
+        == times_named(@reels, finding.name, spot) + Int(@is_found(finding, winding, spot))
     }
 }
 
@@ -276,8 +283,9 @@ spec fn Mill.allows(self, record: Record) -> Bool {
     :defect(defect) => any reel in @reels { reel.name == defect.reel and is_new_on(defect, reel) }
     :found(finding) => @winding_of(finding.source) is some(winding)
       and fits(finding, winding)
+      and not (finding.across is none and crosses_splice(finding, winding))
       and every number, reel in @reels {
-        if reaches(finding, winding, number) {
+        if @reaches(finding, winding, number) {
           every earlier in reel.defects { earlier.name != finding.name }
         }
       }
