@@ -28,9 +28,21 @@ data Strip { width: Small, is_waste: Bool }
 // `rest` picks the lane that takes the rest of the width, if any does.
 data Lanes { first: Strip, more: List<Strip>, rest: Small?, is_careful: Bool } where more.size <= 4
 
+// With no `across`, a finding is across the reel. It may take the name of an earlier flaw. A
+// careful one is adjusted to fit its roll.
+data Finding {
+  roll: Small,
+  is_from_core: Bool,
+  along: (u8, Small),
+  across: (Small, Small)?,
+  namesake: Small?,
+  is_careful: Bool,
+}
+
 type Step =
   | reel(length: Small, is_narrow: Bool)
   | defect(reel: Small, along: Small, length: Small, across: Small, width: Small)
+  | found(Finding)
   | wind(Pick)
   | splice(Feeds, last: Pick)
   | slit(Feeds, Lanes)
@@ -43,7 +55,10 @@ data Row { reel: Text, along: Int, across: List<Int>, is_reversed: Bool, history
 // The rows run from the core outward. Waste has no name.
 data Roll { name: Text, is_reel: Bool, line: Int, unwound: Text = "", rows: List<Row> }
 data ReelSize { name: Text, length: Int, width: Int }
-data Flaw { name: Text, reel: Text, along: List<Int>, across: List<Int> }
+
+// A cell is given by its reel, and by how far along and across that it lay.
+type Cell = (Text, Int, Int)
+data Flaw { name: Text, cells: Set<Cell> }
 
 type Model {
   grid: Grid,
@@ -85,17 +100,16 @@ fn Model.take_step(edit self, step: Step, line: Int) -> (Text, Bool) {
       reel = @reels[index % @reels.size]
       (end, edge) = (along + length + 1, across / 2 + width / 2 + 1)
       fits = end <= reel.length and edge <= reel.width
-      flaw = Flaw {
-        name,
-        reel: reel.name,
-        along: count_from(along, length + 1),
-        across: count_from(across / 2, width / 2 + 1),
+      var flaw = Flaw { name, cells: Set() }
+      for row in along..end {
+        for column in across / 2..edge { flaw.cells.add((reel.name, row, column)) }
       }
 
       place = "along {@logged_along(along)}..{@logged_along(end)} "
         + "across {@logged_across(across / 2)}..{@logged_across(edge)}"
       ("defect {name} on {reel.name} {place}", @log_flaw(flaw, fits))
     }
+    :found(finding) => @find(finding, line)
     :wind(pick) => {
       (feed, rows) = @unwind([pick], false, line)
       verb = if pick.length == 0 { "rewind" } else { "cut" }
@@ -136,10 +150,54 @@ fn Model.log_flaw(edit self, flaw: Flaw, fits: Bool) -> Bool {
   fits
 }
 
+fn Model.live_rolls(self) -> List<Int> {
+  count_from(0, @rolls.size).filter(at => @rolls[at].name != "" and @rolls[at].rows.size > 0)
+}
+
+// Turns a drawn start and size into the two ends of a range, on paper with this many cells.
+fn drawn_range(start: Int, size: Int, cells: Int, is_careful: Bool) -> (Int, Int) {
+  first = start % cells
+  (first, if is_careful { min(first + 1 + size, cells) } else { first + 1 + size })
+}
+
+// Puts a mark on each cell that the finder's finger is on.
+fn Model.find(edit self, finding: Finding, line: Int) -> (Text, Bool) {
+  live = @live_rolls()
+  if live.is_empty() {
+    return ("found F on nothing from core 0m..1m across reel", false)
+  }
+
+  roll = @rolls[live[live.size - 1 - finding.roll % live.size]]
+  name = finding.namesake.map(at => @flaws[at % @flaws.size].name) else "P{line}"
+  (length, width) = (roll.rows.size, roll.rows[0].across.size)
+  (start, end) = drawn_range(finding.along.0, finding.along.1, length, finding.is_careful)
+  edges = finding.across.map(drawn => drawn_range(drawn.0, drawn.1, width, finding.is_careful))
+  from = if finding.is_from_core { "core" } else { "outer end" }
+  across = edges.map(((near, far)) => "{@logged_across(near)}..{@logged_across(far)}") else "reel"
+  record = "found {name} on {roll.name} from {from} {@logged_along(start)}..{@logged_along(end)} "
+    + "across {across}"
+  if end > length or (edges is some((_, far)) and far > width) { return (record, false) }
+
+  rows = (if finding.is_from_core { roll.rows } else { roll.rows.reversed() })[start..end]
+  if edges is none and rows.any(row => row.history != rows[0].history) { return (record, false) }
+  var flaw = Flaw { name, cells: Set() }
+  for row in rows {
+    reel = @reels.first_where(made => made.name == row.reel) else panic("no such reel")
+    columns = edges.map(((near, far)) => copy row.across[near..far]) else count_from(0, reel.width)
+    for column in columns { flaw.cells.add((row.reel, row.along, column)) }
+  }
+
+  is_taken = @flaws.any(earlier => {
+    earlier.name == name and earlier.cells.any(cell => rows.any(row => row.reel == cell.0))
+  })
+
+  (record, @log_flaw(flaw, not is_taken))
+}
+
 // Returns the feeds as a record gives them, and the rows in the order that they come off, or none
 // if that's impossible.
 fn Model.unwind(edit self, picks: [Pick], is_careful: Bool, line: Int) -> (Text, List<Row>?) {
-  live = count_from(0, @rolls.size).filter(at => @rolls[at].name != "" and @rolls[at].rows.size > 0)
+  live = @live_rolls()
   if live.is_empty() { return (picks.map(_ => "nothing 1m").join(" + "), none) }
 
   var feeds = List<Text>(), rows = List<Row>(), is_possible = true
@@ -239,22 +297,23 @@ fn Model.source_of(self, roll: Roll, stretch: [Int]) -> Text {
 }
 
 // The cells of a stretch that show a flaw.
-data Sighting { flaw: Flaw, rows: List<Int>, columns: List<Int> }
+data Sighting { flaw: Flaw, reel: Text, rows: List<Int>, columns: List<Int> }
 
-fn Sighting.is_whole(self) -> Bool {
-  @rows.size * @columns.size == @flaw.along.size * @flaw.across.size
+fn Sighting.is_whole(self) -> Bool { @rows.size * @columns.size == @flaw.cells.size }
+
+fn Flaw.is_on(self, row: Row, column: Int) -> Bool {
+  @cells.has((row.reel, row.along, row.across[column]))
 }
 
 fn Model.inspect(self, roll: Roll, stretch: [Int]) -> List<Sighting> {
   first = roll.rows[stretch[0]]
-  @flaws
-    .filter(flaw => flaw.reel == first.reel)
-    .map(flaw => Sighting {
-      flaw,
-      rows: stretch.filter(at => flaw.along.has(roll.rows[at].along)),
-      columns: count_from(0, first.across.size).filter(at => flaw.across.has(first.across[at])),
-    })
-    .filter(seen => seen.rows.size > 0 and seen.columns.size > 0)
+  columns = count_from(0, first.across.size)
+  @flaws.filter_map(flaw => {
+    rows = stretch.filter(at => columns.any(column => flaw.is_on(roll.rows[at], column)))
+    if rows.is_empty() { return none }
+    marked = columns.filter(column => rows.any(at => flaw.is_on(roll.rows[at], column)))
+    some(Sighting { flaw, reel: first.reel, rows, columns: marked })
+  })
 }
 
 fn Model.describe(self, title: Str, roll: Roll) -> List<Text> {
@@ -282,7 +341,7 @@ fn Model.describe(self, title: Str, roll: Roll) -> List<Text> {
     from_outside = @range_along(seen.rows.map(at => roll.rows.size - 1 - at))
     place = "{@range_along(seen.rows)} {from_outside} {@range_across(seen.columns)}"
     lines.push(
-      "{seen.flaw.name} {seen.flaw.reel} {place} {if seen.is_whole() { "whole" } else { "part" }}"
+      "{seen.flaw.name} {seen.reel} {place} {if seen.is_whole() { "whole" } else { "part" }}"
     )
   }
 
