@@ -32,9 +32,9 @@ pub fn IndexedReel.new(reel: Reel) -> IndexedReel {
   IndexedReel { name: reel.name, defects: reel.defects, along }
 }
 
-// The part of a defect that one stretch holds, in the roll's coordinates. `defect` is an index into
-// the reel's defects.
-pub data Mark { reel: Size, defect: Size, area: Area }
+// The part of a defect that one stretch holds, with its `area` in the roll's coordinates. `defect`
+// is an index into the reel's defects.
+pub data Mark { reel: Size, defect: Size, area: Area, on_reel: Area }
 
 pub spec fn Area.covers(self, along: Int, across: Int) -> Bool {
   @along.start <= along < @along.end and @across.start <= across < @across.end
@@ -68,23 +68,31 @@ spec fn is_on(stretch: Stretch, start: Int, probe: Probe) -> Bool {
   0 <= probe.along - start < stretch.along.size() and 0 <= probe.across < stretch.across.size()
 }
 
-// The part of `span` that's within `window`, measured from the window's start.
+// The part of `span` that's within `window`.
 fn clip(span: Span, window: Span) -> Span? {
   start = max(span.start, window.start)
   end = min(span.end, window.end)
-  if start < end {
-    Span { start: start - window.start, end: end - window.start }
-  } else {
-    none
-  }
+  if start < end { Span { start, end } } else { none }
 }
 
-// Where an area of the reel lies, if the stretch begins this far from the core.
-fn place(area: Area, stretch: Stretch, start: Position) -> Area? {
-  along = try clip(area.along, stretch.along)
-  across = try clip(area.across, stretch.across)
-  offset = if stretch.is_reversed { stretch.along.size() - along.end } else { along.start }
-  Area { along: Span { start: start + offset, end: start + offset + along.size() }, across }
+// The part of an area of the reel that a stretch holds.
+fn part_on(area: Area, stretch: Stretch) -> Area? {
+  Area { along: try clip(area.along, stretch.along), across: try clip(area.across, stretch.across) }
+}
+
+// Where such a part lies, if the stretch begins this far from the core.
+fn place(part: Area, stretch: Stretch, start: Position) -> Area {
+  offset = if stretch.is_reversed {
+    stretch.along.end - part.along.end
+  } else {
+    part.along.start - stretch.along.start
+  }
+
+  edge = stretch.across.start
+  Area {
+    along: Span { start: start + offset, end: start + offset + part.along.size() },
+    across: Span { start: part.across.start - edge, end: part.across.end - edge },
+  }
 }
 
 // The defects on one stretch, if it begins this far from the core, in the order they were logged.
@@ -111,8 +119,9 @@ pub fn marks_on(stretch: Stretch, start: Position, reel: IndexedReel) -> List<Ma
       )
     }
 
-    area = place(reel.defects[index].area, stretch, start) else continue
-    marks.push(Mark { reel: stretch.reel, defect: index, area })
+    on_reel = part_on(reel.defects[index].area, stretch) else continue
+    area = place(on_reel, stretch, start)
+    marks.push(Mark { reel: stretch.reel, defect: index, area, on_reel })
   }
 
   marks

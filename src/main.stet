@@ -1,13 +1,14 @@
-// reeltrace [FILE]
+// reeltrace [--trace NAME] [FILE]
 //
-// Exits with 1 if any record is rejected, 2 if the log can't be read or the arguments are wrong,
-// and 3 if the report couldn't be written in full.
+// Exits with 1 if any record is rejected, 2 if the log can't be read, the arguments are wrong or no
+// defect has the name to trace, and 3 if the report or the trace couldn't be written in full.
 import cli
 import io
 import ./mill { Mill }
 import ./records
 import ./report
 import ./tracer { Problem, Tracer }
+import ./whereabouts
 
 // Reads a paper mill's log of slitting and splicing, from FILE or standard input, and prints each
 // finished roll's ancestry and defects. The log has one record on each line:
@@ -21,9 +22,12 @@ import ./tracer { Problem, Tracer }
 //   splice A + B 300m into D
 //   rewind D into E
 //   scrap E 20m
-data Options { file: cli.FileOrDash? }
+data Options {
+  file: cli.FileOrDash?,
+  trace: Text?,  // in place of the report, print where each defect of that name is
+}
 
-Options is cli.Cli { file as "FILE" }
+Options is cli.Cli { file as "FILE", trace as "--trace NAME" }
 
 spec fn was_any_rejected() -> Bool { records.parse failed _ or Mill.apply failed _ }
 
@@ -62,10 +66,11 @@ fn main() -> u8 {
   claim never uses Stdout except [io.write_stdout, cli.read, cli.report]
   claim if was_any_rejected() { result != 0 }
 
-  // Unless the command line is refused, the log is read, and a good one gets its report.
+  // Unless the command line is refused, the log is read, and a good one gets its report, or its
+  // trace if there's a defect to trace.
   claim cli.read<Options> failed _ or read_log called
   claim if not was_any_rejected() {
-    after read_log(_) returned _ { io.write_stdout called }
+    after read_log(_) returned _ { io.write_stdout called or whereabouts.write returned none }
   }
 
   // A log that was read to its end has all of its problems listed.
@@ -77,7 +82,7 @@ fn main() -> u8 {
     any read_log(_) returned log { log.problems == problems }
   }
 
-  // What's printed is the report on the mill that the log left.
+  // What's printed is the report on the mill that the log left, or the trace that was asked for.
   claim before Tracer.finish(tracer) {
     any read_log(_) returned log { identical(log, tracer) }
   }
@@ -86,9 +91,23 @@ fn main() -> u8 {
     any Tracer.finish(_) returned left { identical(left, mill) }
   }
 
-  claim before io.write_stdout(bytes) {
-    any report.write(_) returned text { text.bytes == bytes }
+  claim before whereabouts.write(mill, name) {
+    (any Tracer.finish(_) returned left { identical(left, mill) })
+      and any cli.read<Options> returned options { options.trace == name }
   }
+
+  claim before report.write(_) {
+    any cli.read<Options> returned options { options.trace is none }
+  }
+
+  claim before io.write_stdout(bytes) {
+    (any report.write(_) returned text { text.bytes == bytes })
+      or any whereabouts.write(_, _) returned traced {
+        traced is some(text) and text.bytes == bytes
+      }
+  }
+
+  claim if whereabouts.write returned none { result == 2 }
 
   // A script can tell from the exit code whether it got a whole report.
   claim cli.read<Options> failed _ or (result == 0) == (io.write_stdout returned _)
@@ -96,7 +115,15 @@ fn main() -> u8 {
   options = cli.read<Options>("reeltrace") catch e { return cli.report(e) }
   tracer = read_log(options.file) catch e { return io.report(2, "reeltrace: {e}") }
   mill = tracer.finish() catch rejected { return reject(rejected.problems) }
-  io.write_stdout(report.write(mill)) catch e {
+  text = match options.trace {
+    none => report.write(mill)
+    some(name) => whereabouts.write(mill, name) else {
+      io.print_error("reeltrace: no defect is named {name}")
+      return 2
+    }
+  }
+
+  io.write_stdout(text) catch e {
     return io.report(3, "reeltrace: the report is incomplete: {e}")
   }
 

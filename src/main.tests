@@ -41,7 +41,8 @@ test "a missing file or a wrong argument exits with 2" with scenarios {
     expect run_command("x")
       == CommandResult { exit_code: 2, stderr: "reeltrace: \"x\": no such file or folder\n" }
     expect run_command("shift.log shift.log").exit_code == 2
-    expect run_command("--help").stdout.starts_with("usage: reeltrace [FILE]")
+    expect run_command("shift.log --trace").exit_code == 2
+    expect run_command("--help").stdout.starts_with("usage: reeltrace [options] [FILE]")
   })
 }
 
@@ -222,5 +223,91 @@ test "a defect across the reel may touch a splice, but not cross it" with scenar
   with_tool(() => {
     expect run_command("", input: input)
       == rejection_of_one("line 6: a defect across the reel can't cross a splice")
+  })
+}
+
+test "a trace shows a defect across the reel on the paper that lay beside it" with scenarios {
+  input = """
+    reel R1 length 100m width 1000mm
+    slit R1 60m into waste 100mm, A 400mm, B rest
+    rewind B into C
+    found F2 on A from outer end 3m..5m across reel wrinkle
+    cut C 56m into D
+    """
+  stdout = """
+    Defect F2 on A, line 4: wrinkle
+      now on         reel  along reel  across reel    from core  from outer end  across
+      roll A         R1    43m..45m    100mm..500mm   55m..57m   3m..5m          0mm..400mm
+      roll C         R1    43m..44m    500mm..1000mm  3m..4m     0m..1m          0mm..500mm
+      roll D         R1    44m..45m    500mm..1000mm  55m..56m   0m..1m          0mm..500mm
+      waste, line 2  R1    43m..45m    0mm..100mm
+
+    """
+  with_tool(() => {
+    expect run_command("--trace F2", input: input) == CommandResult { stdout }
+  })
+}
+
+test "a trace has a section for each defect of that name" with scenarios {
+  input = """
+    reel R1 length 100m width 1000mm
+    reel R2 length 50m width 1000mm
+    reel R3 length 80m width 1000mm
+    defect D1 on R3 along 69m..71m across 0mm..10mm
+    splice R1 + R2 into A
+    found D1 on A from core 99m..102m across 300mm..500mm crease
+    cut R3 10m into B
+    """
+  stdout = """
+    Defect D1 on R3, line 4
+      now on   reel  along reel  across reel  from core  from outer end  across
+      roll B   R3    70m..71m    0mm..10mm    9m..10m    0m..1m          0mm..10mm
+      reel R3  R3    69m..70m    0mm..10mm    69m..70m   0m..1m          0mm..10mm
+
+    Defect D1 on A, line 6: crease
+      now on  reel  along reel  across reel   from core   from outer end  across
+      roll A  R1    0m..1m      300mm..500mm  99m..100m   50m..51m        300mm..500mm
+      roll A  R2    48m..50m    300mm..500mm  100m..102m  48m..50m        300mm..500mm
+
+    """
+  with_tool(() => {
+    expect run_command("--trace D1", input: input) == CommandResult { stdout }
+  })
+}
+
+test "a found defect's name cites its earliest clash, even under --trace" with scenarios {
+  input = """
+    reel R1 length 100m width 1000mm
+    reel R2 length 50m width 1000mm
+    defect F1 on R2 along 1m..2m across 0mm..5mm
+    defect F1 on R1 along 1m..2m across 0mm..5mm
+    splice R1 + R2 into A
+    found F1 on A from core 99m..102m across 300mm..500mm
+    """
+  with_tool(() => {
+    expect run_command("--trace F1", input: input)
+      == rejection_of_one("line 6: this reel's defect F1 was already logged on line 3")
+  })
+}
+
+test "tracing a name that no defect has exits with 2" with scenarios {
+  input = """
+    reel R1 length 100m width 1000mm
+    found F1 on R1 from outer end 0m..1m across 0mm..5mm
+    """
+  with_tool(() => {
+    expect run_command("--trace F9", input: input)
+      == CommandResult { exit_code: 2, stderr: "reeltrace: no defect is named F9\n" }
+  })
+}
+
+test "any name that a defect can have is traced, or else given back as it is" with scenarios {
+  name = each("D#1", "-x", "é=1", "reel")
+  input = "reel R length 5m width 1m\nfound {name} on R from core 1m..2m across reel\n"
+  with_tool(() => {
+    expect run_command("--trace={name}", input: input).stdout.lines().first()
+      == "Defect {name} on R, line 2"
+    expect run_command("shift.log --trace={name}")
+      == CommandResult { exit_code: 2, stderr: "reeltrace: no defect is named {name}\n" }
   })
 }

@@ -59,6 +59,10 @@ pub type Mill {
 
 pub fn Mill.new() -> Mill { Mill {} }
 
+pub fn Mill.line_of_defect(self, reel: Size, name: Str) -> Int {
+  @defect_lines.get((reel, name)) else panic("the reel has no defect of that name")
+}
+
 pub fn Mill.apply(edit self, record: Record, line: Int) {
   // So the claims below cover every record, and a bad one can't crash in place of being rejected.
   claim never panics

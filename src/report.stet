@@ -104,7 +104,7 @@ fn waste_rows(piece: Piece, reels: [IndexedReel]) -> List<List<Text>> {
   })
 }
 
-fn indented_table(take headings: List<Text>, take rows: List<List<Text>>) -> Text {
+pub fn indented_table(take headings: List<Text>, take rows: List<List<Text>>) -> Text {
   rows.insert(0, headings)
   unicode.format_table(rows, []).lines().map(line => "  {line.trim_end()}\n").join("")
 }

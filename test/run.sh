@@ -26,3 +26,7 @@ grep -qx 'line 5: material used twice: A was used up on line 4' errors
 
 exits_with 2 "$PROGRAM" missing.log 2> errors
 if [ -w /dev/full ]; then exits_with 3 "$PROGRAM" good.log > /dev/full 2> errors; fi
+
+exits_with 0 "$PROGRAM" --trace D good.log > trace
+grep -q '^  roll B  *R  *10m\.\.10\.001m  *5mm\.\.6mm  *10m\.\.10\.001m  *89\.999m\.\.90m  *5mm\.\.6mm$' trace
+if [ -w /dev/full ]; then exits_with 3 "$PROGRAM" --trace D good.log > /dev/full 2> errors; fi
