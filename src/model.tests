@@ -1,7 +1,9 @@
-// Compares whole reports with those of a slow model, which shares no code with the program. It
-// divides the paper into cells, keeps every one, and moves them a row at a time as a winder would.
+// Compares whole reports and traces with those of a slow model, which shares no code with the
+// program. It divides the paper into cells, keeps every one, and moves them a row at a time as a
+// winder would.
 import ./report
 import ./tracer { Tracer }
+import ./whereabouts
 
 type Small = Int where 0 <= it <= 7
 
@@ -58,7 +60,7 @@ data ReelSize { name: Text, length: Int, width: Int }
 
 // A cell is given by its reel, and by how far along and across that it lay.
 type Cell = (Text, Int, Int)
-data Flaw { name: Text, cells: Set<Cell> }
+data Flaw { name: Text, on: Text, line: Int, cells: Set<Cell> }
 
 type Model {
   grid: Grid,
@@ -100,7 +102,7 @@ fn Model.take_step(edit self, step: Step, line: Int) -> (Text, Bool) {
       reel = @reels[index % @reels.size]
       (end, edge) = (along + length + 1, across / 2 + width / 2 + 1)
       fits = end <= reel.length and edge <= reel.width
-      var flaw = Flaw { name, cells: Set() }
+      var flaw = Flaw { name, on: reel.name, line, cells: Set() }
       for row in along..end {
         for column in across / 2..edge { flaw.cells.add((reel.name, row, column)) }
       }
@@ -180,7 +182,7 @@ fn Model.find(edit self, finding: Finding, line: Int) -> (Text, Bool) {
 
   rows = (if finding.is_from_core { roll.rows } else { roll.rows.reversed() })[start..end]
   if edges is none and rows.any(row => row.history != rows[0].history) { return (record, false) }
-  var flaw = Flaw { name, cells: Set() }
+  var flaw = Flaw { name, on: roll.name, line, cells: Set() }
   for row in rows {
     reel = @reels.first_where(made => made.name == row.reel) else panic("no such reel")
     columns = edges.map(((near, far)) => copy row.across[near..far]) else count_from(0, reel.width)
@@ -316,6 +318,11 @@ fn Model.inspect(self, roll: Roll, stretch: [Int]) -> List<Sighting> {
   })
 }
 
+fn Model.place_on(self, roll: Roll, seen: Sighting) -> Text {
+  from_outside = @range_along(seen.rows.map(at => roll.rows.size - 1 - at))
+  "{@range_along(seen.rows)} {from_outside} {@range_across(seen.columns)}"
+}
+
 fn Model.describe(self, title: Str, roll: Roll) -> List<Text> {
   size = "{@shown_along(roll.rows.size)} long, {@shown_across(roll.rows[0].across.size)} wide"
   var lines: List<Text> = [
@@ -338,8 +345,7 @@ fn Model.describe(self, title: Str, roll: Roll) -> List<Text> {
     }
   )
   for seen in sightings.sorted_by(each_one => (each_one.rows[0], each_one.columns[0])) {
-    from_outside = @range_along(seen.rows.map(at => roll.rows.size - 1 - at))
-    place = "{@range_along(seen.rows)} {from_outside} {@range_across(seen.columns)}"
+    place = @place_on(roll, seen)
     lines.push(
       "{seen.flaw.name} {seen.reel} {place} {if seen.is_whole() { "whole" } else { "part" }}"
     )
@@ -374,15 +380,54 @@ fn Model.report_lines(self) -> List<Text> {
   lines
 }
 
-// The program's report without its layout, or else the lines that it rejects.
-fn outcome(log: [Text]) -> List<Text> {
+fn Model.trace_lines(self, name: Str) -> List<Text> {
+  rolls = @rolls.filter(roll => not roll.is_reel and roll.name != "")
+    + @rolls.filter(roll => roll.is_reel)
+    + @rolls.filter(roll => roll.name == "")
+  var lines = List<Text>()
+  for flaw in @flaws.filter(logged => logged.name == name) {
+    lines.push("Defect {name} on {flaw.on}, line {flaw.line}")
+    lines.push("now on reel along reel across reel from core from outer end across")
+    var shown = 0
+    for roll in rolls {
+      for seen in roll.stretches().flat_map(stretch => @inspect(roll, stretch)) {
+        if seen.flaw.line != flaw.line { continue }
+        lines.push(@trace_row(roll, seen))
+        shown += seen.rows.size * seen.columns.size
+      }
+    }
+
+    expect shown == flaw.cells.size
+  }
+
+  lines
+}
+
+fn Model.trace_row(self, roll: Roll, seen: Sighting) -> Text {
+  along = @range_along(seen.rows.map(at => roll.rows[at].along))
+  across = @range_across(seen.columns.map(at => roll.rows[seen.rows[0]].across[at]))
+  if roll.name == "" {
+    return "waste, line {roll.line} {seen.reel} {along} {across}"
+  }
+
+  kind = if roll.is_reel { "reel" } else { "roll" }
+  "{kind} {roll.name} {seen.reel} {along} {across} {@place_on(roll, seen)}"
+}
+
+// The program's report or trace without its layout, or else the lines that it rejects.
+fn outcome(log: [Text], traced: Str? = none) -> List<Text> {
   var tracer = Tracer.new()
   for line in log { tracer.add_line(line) }
   mill = tracer.finish() catch rejected {
     return rejected.problems.map(problem => "rejected {problem.line}")
   }
 
-  report.write(mill).lines().filter(line => line != "").map(line => line.words().list().join(" "))
+  text = match traced {
+    some(name) => whereabouts.write(mill, name) else "no such defect"
+    none => report.write(mill)
+  }
+
+  text.lines().filter(line => line != "").map(line => line.words().list().join(" "))
 }
 
 // Every log begins with two reels and a defect on each, so that even a short one has something to
@@ -394,7 +439,7 @@ const opening: List<Step> = [
   :defect(1, 5, 1, 0, 7),
 ]
 
-test "the report and the rejected lines match a model that moves every cell" (
+test "the report, the traces and the rejected lines match a model that moves every cell" (
   grid: Grid,
   steps: List<Step>,
 ) {
@@ -408,5 +453,9 @@ test "the report and the rejected lines match a model that moves every cell" (
   }
 
   expect outcome(accepted) == model.report_lines()
+  for name in Set.of(model.flaws.map(flaw => flaw.name)) {
+    expect outcome(accepted, name) == model.trace_lines(name)
+  }
+
   if not rejected.is_empty() { expect outcome(log) == rejected }
 }
