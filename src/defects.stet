@@ -41,7 +41,7 @@ pub spec fn Area.covers(self, along: Int, across: Int) -> Bool {
 }
 
 // The claims ask, of every place on a roll and every defect, whether the one shows the other.
-spec data Probe { along: Int, across: Int, reel: Int, defect: Int }
+pub spec data Probe { along: Int, across: Int, reel: Int, defect: Int }
 
 spec fn times_marked(marks: [Mark], probe: Probe) -> Int {
   marks.count(
@@ -172,7 +172,7 @@ pub proof fn no_defect_is_hidden(winding: Winding, reels: [IndexedReel], spot: S
 }
 
 // Where a spot lies, if the stretches hold it.
-spec fn probe_for(stretches: [Stretch], width: Int, spot: Spot, defect: Int) -> Probe {
+pub spec fn probe_for(stretches: [Stretch], width: Int, spot: Spot, defect: Int) -> Probe {
   claim result.reel == spot.reel and result.defect == defect
   claim if copies(stretches, spot) > 0
       and every stretch in stretches { stretch.across.size() == width } {

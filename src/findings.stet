@@ -3,12 +3,31 @@
 part of mill
 
 fn Mill.add_finding(edit self, finding: Finding, line: Int) {
+  claim never panics
+  claim succeeds == (old self).allows(:found(finding))
+  claim if fails Rejection(why) { (old self).bears_out_finding(why, finding) }
+  claim if fails { identical(self, old self) }
+  claim if succeeds { (old self).gains_finding(finding, self) }
+  claim if succeeds { (old self).dates_changes(line, self) }
+
   parts = @paper_at(finding)
+  proof reaches_its_parts(self, finding, parts)
   if @earliest_clash(parts, finding.name) is some(earlier) {
     fail Rejection.defect_repeated(finding.name, earlier)
   }
 
-  for part in parts {
+  for at, part in parts {
+    invariant @reels.size == (old @reels).size and keeps_defects(old @reels, @reels)
+    invariant every spot: Spot {
+      times_named(@reels, finding.name, spot)
+        == times_named(old @reels, finding.name, spot) + copies(parts[..at], spot)
+    }
+
+    invariant are_parts_of(finding, parts.size > 1, old @reels, @reels)
+    invariant every key, logged_on in @defect_lines {
+      logged_on == ((old @defect_lines).get(key) else line)
+    }
+
     @defect_lines[(part.reel, finding.name)] = line
     @reels[part.reel].defects.push(Defect {
       name: finding.name,
@@ -21,8 +40,21 @@ fn Mill.add_finding(edit self, finding: Finding, line: Int) {
 }
 
 fn Mill.paper_at(self, finding: Finding) -> List<Stretch> {
+  claim never panics
+  claim succeeds == (@winding_of(finding.source) is some(wound) and can_lie_on(finding, wound))
+  claim if fails Rejection(why) { @bears_out_finding(why, finding) }
+  claim if succeeds and @winding_of(finding.source) is some(wound) {
+    (result.size > 1) == crosses_splice(finding, wound)
+      and every spot: Spot { copies(result, spot) == Int(@is_found(finding, wound, spot)) }
+  }
+
+  claim if succeeds {
+    every part in result { part.reel < @reels.size }
+  }
+
   source = finding.source
-  piece = @pieces[@piece_by_name.get(source) else fail Rejection.unknown_source(source)]
+  index = @piece_by_name.get(source) else fail Rejection.unknown_source(source)
+  piece = @pieces[index]
   winding = piece.winding
   if winding.length == 0 {
     used_up_on = piece.last_unwound_on else panic("no piece is made empty")
@@ -40,12 +72,36 @@ fn Mill.paper_at(self, finding: Finding) -> List<Stretch> {
   }
 
   section = winding.section(from_core)
-  if finding.across is some(across) { return section.lane(across).stretches }
+  prove from_core.start == inner_end(finding, winding)
+    and from_core.end == outer_end(finding, winding)
+  prove is_laid_over(section, winding, from_core.start, 0)
+  proof holds_real_paper(self, index, section)
+  if finding.across is some(across) {
+    lane = section.lane(across)
+    proof lane_is_found(self, finding, winding, section, lane)
+    proof holds_real_paper(self, index, lane)
+    return lane.stretches
+  }
+
   [only] = section.stretches else fail Rejection.across_a_splice
-  [Stretch { ..only, across: @reels[only.reel].area.across }]
+  widened = Stretch { ..only, across: @reels[only.reel].area.across }
+  prove was_made(@reels, Spot {
+    reel: only.reel,
+    along: only.along.end - 1,
+    across: only.across.start,
+  })
+
+  proof widened_is_found(self, finding, winding, only, widened)
+  [widened]
 }
 
 // The first line that gave this name to a defect on any of these stretches' reels.
 fn Mill.earliest_clash(self, parts: [Stretch], name: Str) -> Int? {
+  claim match result {
+    none => every part in parts { not @defect_lines.has((part.reel, name)) }
+    some(first) => (any part in parts { @defect_lines.get((part.reel, name)) == first })
+      and every part in parts { first <= (@defect_lines.get((part.reel, name)) else first) }
+  }
+
   parts.filter_map(part => @defect_lines.get((part.reel, name))).min()
 }

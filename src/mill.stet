@@ -1,11 +1,11 @@
 // All the paper that the log has spoken of so far, and the rules for changing it.
-part findings, pulls, reasons, rewinds, rules
+part finding_lemmas, findings, pulls, reasons, rewinds, rules
 
-import ./defects { Area, Defect, Reel }
+import ./defects { Area, Defect, Reel, probe_for }
 import ./lengths { Extent, Span }
 import ./records { Feed, Finding, Lane, NewDefect, NewReel, Record, Run, Target }
 import ./rejections { Rejection }
-import ./windings { Spot, Stretch, Winding, copies, origin, total_length }
+import ./windings { Spot, Stretch, Winding, copies, has_splice, origin, origin_is_held }
 
 pub type Kind = reel(Size) | roll(Text) | waste
 
@@ -50,6 +50,9 @@ pub type Mill {
         == (reel < @reels.size and any defect in @reels[reel].defects { defect.name == name })
     }
   }
+
+  // A reel's paper begins at its core and its front edge.
+  claim every reel in @reels { reel.area.along.start == 0 and reel.area.across.start == 0 }
 
   // Whoever cites a piece that has lost paper can be told when that happened.
   claim every piece in @pieces { is_explained(piece) }

@@ -199,11 +199,11 @@ spec fn Mill.reaches(self, finding: Finding, winding: Winding, reel: Int) -> Boo
 }
 
 spec fn crosses_splice(finding: Finding, winding: Winding) -> Bool {
-  any at in 1..winding.stretches.size {
-    inner_end(finding, winding)
-      < total_length(winding.stretches[..at])
-      < outer_end(finding, winding)
-  }
+  has_splice(winding.stretches, inner_end(finding, winding), outer_end(finding, winding))
+}
+
+spec fn can_lie_on(finding: Finding, winding: Winding) -> Bool {
+  fits(finding, winding) and not (finding.across is none and crosses_splice(finding, winding))
 }
 
 // How many defects of this name a spot is in.
@@ -212,22 +212,27 @@ spec fn times_named(reels: [Reel], name: Str, spot: Spot) -> Int {
   reel.defects.count(defect => defect.name == name and defect.area.covers(spot.along, spot.across))
 }
 
+// Whether each defect that the reels have gained is as the finding describes it.
+spec fn are_parts_of(finding: Finding, is_divided: Bool, before: [Reel], after: [Reel]) -> Bool {
+  every number, reel in after {
+    every at, defect in reel.defects {
+      if at >= (before.get(number)?.defects.size else 0) {
+        defect.name == finding.name
+          and defect.note == finding.note
+          and defect.found_on == finding.source
+          and defect.crosses_splice == is_divided
+      }
+    }
+  }
+}
+
 // Whether all that's new in `after` is this defect, and it's on just the paper that was found.
 spec fn Mill.gains_finding(self, finding: Finding, after: Mill) -> Bool {
   winding = @winding_of(finding.source) else return false
   after.pieces == @pieces
     and after.reels.size == @reels.size
     and keeps_defects(@reels, after.reels)
-    and (every number, was in @reels {
-      every at, defect in after.reels[number].defects {
-        if at >= was.defects.size {
-          defect.name == finding.name
-            and defect.note == finding.note
-            and defect.found_on == finding.source
-            and defect.crosses_splice == crosses_splice(finding, winding)
-        }
-      }
-    })
+    and are_parts_of(finding, crosses_splice(finding, winding), @reels, after.reels)
     and every spot: Spot {
       times_named(after.reels, finding.name, spot)
         == times_named(@reels, finding.name, spot) + Int(@is_found(finding, winding, spot))
@@ -282,8 +287,7 @@ spec fn Mill.allows(self, record: Record) -> Bool {
     :reel(reel) => not @piece_by_name.has(reel.name)
     :defect(defect) => any reel in @reels { reel.name == defect.reel and is_new_on(defect, reel) }
     :found(finding) => @winding_of(finding.source) is some(winding)
-      and fits(finding, winding)
-      and not (finding.across is none and crosses_splice(finding, winding))
+      and can_lie_on(finding, winding)
       and every number, reel in @reels {
         if @reaches(finding, winding, number) {
           every earlier in reel.defects { earlier.name != finding.name }

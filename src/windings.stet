@@ -225,11 +225,38 @@ fn Winding.wind_on(edit self, stretch: Stretch) {
   @length += stretch.along.size()
 }
 
+// Whether a splice lies between two distances from the core, and not just at one of them.
+pub spec fn has_splice(stretches: [Stretch], start: Int, end: Int) -> Bool {
+  any at in 1..stretches.size { start < total_length(stretches[..at]) < end }
+}
+
+proof fn origin_on_stretch(stretches: [Stretch], at: Int) {
+  require 0 <= at < stretches.size
+
+  claim every along in total_length(stretches[..at])..total_length(stretches[..at + 1]) {
+    every across: Int {
+      origin(stretches, along, across)
+        == stretches[at].origin(along - total_length(stretches[..at]), across)
+    }
+  }
+}
+
+// The paper at any place on a winding is held by one of its stretches.
+pub proof fn origin_is_held(stretches: [Stretch], width: Int, along: Int, across: Int) {
+  require every stretch in stretches { stretch.across.size() == width }
+  require 0 <= along < total_length(stretches), 0 <= across < width
+
+  claim origin(stretches, along, across) is some(spot) and copies(stretches, spot) > 0
+}
+
 // The paper that lies between two distances from the core, at its full width.
 pub fn Winding.section(self, between: Span) -> Winding {
   require between.end <= @length
 
+  claim never panics
   claim result.length == between.size() and result.width == @width
+  claim (result.stretches.size > 1) == has_splice(@stretches, between.start, between.end)
+  claim every spot: Spot { copies(result.stretches, spot) <= copies(@stretches, spot) }
   claim every along in 0..between.size() {
     every across: Int {
       origin(result.stretches, along, across) == origin(@stretches, between.start + along, across)
@@ -240,7 +267,24 @@ pub fn Winding.section(self, between: Span) -> Winding {
   passed = @milestones.partition_point(milestone => milestone <= between.start)
   var at = passed * milestone_gap, start = if passed == 0 { 0 } else { @milestones[passed - 1] }
   while start < between.end {
+    invariant 0 <= at <= @stretches.size and start == total_length(@stretches[..at])
+    invariant section.width == @width
+    invariant section.length == max(min(start, between.end) - between.start, 0)
+    invariant (section.stretches.size > 1)
+      == has_splice(@stretches[..at], between.start, between.end)
+    invariant every spot: Spot {
+      copies(section.stretches, spot) <= copies(@stretches[..at], spot)
+    }
+
+    invariant every along in 0..section.length {
+      every across: Int {
+        origin(section.stretches, along, across)
+          == origin(@stretches, between.start + along, across)
+      }
+    }
+
     stretch = @stretches[at]
+    proof origin_on_stretch(@stretches, at)
     end = start + stretch.along.size()
     if end > between.start {
       part = Span { start: max(between.start, start) - start, end: min(between.end, end) - start }
@@ -265,6 +309,7 @@ pub fn Winding.lane(self, between: Span) -> Winding {
   require between.end <= @width
 
   claim result.length == @length and result.width == between.size()
+  claim result.stretches.size == @stretches.size
 
   // Slitting only moves the front edge.
   claim every along in 0..@length {
