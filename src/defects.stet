@@ -4,7 +4,7 @@
 // from the roll's stretches, so no operation has to carry it along, and none can drop it.
 import ./lengths { Position, Span }
 import ./span_index { SpanIndex, times_listed }
-import ./windings { Spot, Stretch, Winding, copies, origin, total_length }
+import ./windings { Spot, Stretch, Winding, copies, origin, origin_on_stretch, total_length }
 
 // A rectangle on a reel or a roll.
 pub data Area { along: Span, across: Span }
@@ -51,6 +51,32 @@ spec fn times_marked(marks: [Mark], probe: Probe) -> Int {
   )
 }
 
+// Here the probe is a place on the reel.
+pub spec fn Mark.traces(self, probe: Probe) -> Bool {
+  @reel == probe.reel and @defect == probe.defect and @on_reel.covers(probe.along, probe.across)
+}
+
+spec fn times_traced(marks: [Mark], probe: Probe) -> Int { marks.count(mark => mark.traces(probe)) }
+
+pub spec fn Probe.spot(self) -> Spot { Spot { reel: @reel, along: @along, across: @across } }
+
+// Whether a mark's two areas are of one size, and the one holds the paper that's at the other.
+pub spec fn Mark.is_true_of(self, stretches: [Stretch]) -> Bool {
+  @area.along.size() == @on_reel.along.size()
+    and @area.across.size() == @on_reel.across.size()
+    and every along in @area.along.start..@area.along.end {
+      every across in @area.across.start..@area.across.end {
+        origin(stretches, along, across) is some(spot)
+          and spot.reel == @reel
+          and @on_reel.covers(spot.along, spot.across)
+      }
+    }
+}
+
+pub spec fn is_traceable(probe: Probe, reels: [IndexedReel]) -> Bool {
+  0 <= probe.reel < reels.size and is_in_defect(probe.spot(), reels[probe.reel].defects, probe)
+}
+
 spec fn is_in_defect(spot: Spot, defects: [Defect], probe: Probe) -> Bool {
   spot.reel == probe.reel
     and 0 <= probe.defect < defects.size
@@ -66,6 +92,27 @@ spec fn is_defective(stretches: [Stretch], reels: [IndexedReel], probe: Probe) -
 // Whether a stretch that begins this far from the core holds the probe's place.
 spec fn is_on(stretch: Stretch, start: Int, probe: Probe) -> Bool {
   0 <= probe.along - start < stretch.along.size() and 0 <= probe.across < stretch.across.size()
+}
+
+// The same as `Mark.is_true_of`, for one stretch that begins this far from the core.
+spec fn lies_on(mark: Mark, stretch: Stretch, start: Int) -> Bool {
+  (area, on_reel) = (mark.area, mark.on_reel)
+  inner = stretch.origin(area.along.start - start, area.across.start)
+  mark.reel == stretch.reel
+    and start <= area.along.start
+    and area.along.end <= start + stretch.along.size()
+    and area.along.size() == on_reel.along.size()
+    and area.across.size() == on_reel.across.size()
+    and inner.across == on_reel.across.start
+    and inner.along == if stretch.is_reversed { on_reel.along.end - 1 } else { on_reel.along.start }
+}
+
+proof fn mark_is_true(mark: Mark, stretches: [Stretch], at: Int) {
+  require 0 <= at < stretches.size and lies_on(mark, stretches[at], total_length(stretches[..at]))
+
+  claim mark.is_true_of(stretches)
+
+  origin_on_stretch(stretches, at)
 }
 
 // The part of `span` that's within `window`.
@@ -104,6 +151,13 @@ pub fn marks_on(stretch: Stretch, start: Position, reel: IndexedReel) -> List<Ma
     )
   }
 
+  claim every probe: Probe {
+    times_traced(result, probe)
+      == Int(stretch.holds(probe.spot()) and is_in_defect(probe.spot(), reel.defects, probe))
+  }
+
+  claim every mark in result { lies_on(mark, stretch, start) }
+
   // What a stretch holds of a defect is in one mark, and is never divided between two.
   claim every at in 1..result.size { result[at - 1].defect < result[at].defect }
 
@@ -118,6 +172,16 @@ pub fn marks_on(stretch: Stretch, start: Position, reel: IndexedReel) -> List<Ma
           and times_listed(nearby[..at], probe.defect) > 0
       )
     }
+
+    invariant every probe: Probe {
+      times_traced(marks, probe) == Int(
+        stretch.holds(probe.spot())
+          and is_in_defect(probe.spot(), reel.defects, probe)
+          and times_listed(nearby[..at], probe.defect) > 0
+      )
+    }
+
+    invariant every mark in marks { lies_on(mark, stretch, start) }
 
     on_reel = part_on(reel.defects[index].area, stretch) else continue
     area = place(on_reel, stretch, start)
@@ -138,6 +202,14 @@ pub fn locate(winding: Winding, reels: [IndexedReel]) -> List<Mark> {
     )
   }
 
+  // Each spot of a defect that's here is given once on its reel too, by the mark that shows it.
+  claim every probe: Probe {
+    times_traced(result, probe)
+      == if is_traceable(probe, reels) { copies(winding.stretches, probe.spot()) } else { 0 }
+  }
+
+  claim every mark in result { mark.is_true_of(winding.stretches) }
+
   var marks = List<Mark>(), start = 0
   for at, stretch in winding.stretches {
     invariant start == total_length(winding.stretches[..at])
@@ -149,7 +221,23 @@ pub fn locate(winding: Winding, reels: [IndexedReel]) -> List<Mark> {
       )
     }
 
-    marks.append(marks_on(stretch, start, reels[stretch.reel]))
+    invariant every probe: Probe {
+      times_traced(marks, probe)
+        == if is_traceable(probe, reels) {
+          copies(winding.stretches[..at], probe.spot())
+        } else {
+          0
+        }
+    }
+
+    invariant every mark in marks { mark.is_true_of(winding.stretches) }
+
+    more = marks_on(stretch, start, reels[stretch.reel])
+    prove every mark in more { mark.is_true_of(winding.stretches) } by {
+      mark_is_true(mark, winding.stretches, at)
+    }
+
+    marks.append(more)
     start += stretch.along.size()
   }
 

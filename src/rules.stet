@@ -25,11 +25,11 @@ spec fn name_of(kind: Kind, reels: [Reel]) -> Text? {
   }
 }
 
-spec fn copies_in(pieces: [Piece], spot: Spot) -> Int {
+pub spec fn copies_in(pieces: [Piece], spot: Spot) -> Int {
   pieces.sum(piece => copies(piece.winding.stretches, spot))
 }
 
-spec fn was_made(reels: [Reel], spot: Spot) -> Bool {
+pub spec fn was_made(reels: [Reel], spot: Spot) -> Bool {
   0 <= spot.reel < reels.size and reels[spot.reel].area.covers(spot.along, spot.across)
 }
 

@@ -1,13 +1,28 @@
 // Writes where each defect of one name is at the end of the log, for --trace.
-import ./defects { IndexedReel, Mark, Reel, locate }
-import ./mill { Kind, Mill }
+import ./defects { IndexedReel, Mark, Probe, Reel, is_traceable, locate }
+import ./mill { Kind, Mill, copies_in, was_made }
 import ./report { indented_table }
 
 // A part of a defect, on the piece that holds it now.
 data Sighting { piece: Size, mark: Mark }
 
+spec fn times_seen(sightings: [Sighting], probe: Probe) -> Int {
+  sightings.count(seen => seen.mark.traces(probe))
+}
+
+spec fn is_there(seen: Sighting, mill: Mill) -> Bool {
+  mill.pieces.get(seen.piece) is some(piece) and seen.mark.is_true_of(piece.winding.stretches)
+}
+
 // Returns none if no defect has the name.
 pub fn write(mill: Mill, name: Str) -> Text? {
+  // The defects that are looked for are all those of that name, and no others.
+  claim before find(_, searched, _) {
+    searched.size == mill.reels.size and every at, reel in mill.reels {
+      searched[at].defects == reel.defects.filter(defect => defect.name == name)
+    }
+  }
+
   named = mill.reels.map(reel => Reel {
     name: reel.name,
     area: reel.area,
@@ -25,9 +40,24 @@ pub fn write(mill: Mill, name: Str) -> Text? {
 
 // The parts of these reels' defects, by the line that logged them and then in the report's order.
 fn find(mill: Mill, reels: [IndexedReel], name: Str) -> List<Sighting> {
+  // Every bit of each defect is in just one part, and no other paper is in any.
+  claim every probe: Probe {
+    times_seen(result, probe)
+      == Int(is_traceable(probe, reels) and was_made(mill.reels, probe.spot()))
+  }
+
+  // Each part is on the piece that it names, at the place that it gives.
+  claim every seen in result { is_there(seen, mill) }
+
   var sightings = List<Sighting>()
   for at, piece in mill.pieces {
-    for mark in locate(piece.winding, reels) { sightings.push(Sighting { piece: at, mark }) }
+    invariant every seen in sightings { is_there(seen, mill) }
+    invariant every probe: Probe {
+      times_seen(sightings, probe)
+        == if is_traceable(probe, reels) { copies_in(mill.pieces[..at], probe.spot()) } else { 0 }
+    }
+
+    sightings.append(locate(piece.winding, reels).map(mark => Sighting { piece: at, mark }))
   }
 
   sightings.sort_by(seen => {

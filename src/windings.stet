@@ -230,7 +230,7 @@ pub spec fn has_splice(stretches: [Stretch], start: Int, end: Int) -> Bool {
   any at in 1..stretches.size { start < total_length(stretches[..at]) < end }
 }
 
-proof fn origin_on_stretch(stretches: [Stretch], at: Int) {
+pub proof fn origin_on_stretch(stretches: [Stretch], at: Int) {
   require 0 <= at < stretches.size
 
   claim every along in total_length(stretches[..at])..total_length(stretches[..at + 1]) {
