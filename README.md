@@ -17,12 +17,16 @@ report for [that log](examples/shift.log). One of its rolls looks like this:
       D1      R1    0m..1.5m         5988.5m..5990m  1900mm..1950mm  part    wrinkle
       D2      R2    4999.96m..5000m  990m..990.04m   200mm..240mm    whole   hole
 
+With `--trace NAME`, it prints [where that defect went](#the-trace) in place of the report.
+
 ## The log
 
 There's one record on each line, in the order that things happened.
 
     reel R1 length 9000m width 4100mm
     defect D1 on R1 along 10m..12.5m across 400mm..450mm any note
+    found F1 on R1 from core 10m..12m across 0mm..50mm any note
+    found F2 on R1 from outer end 3m..4m across reel any note
     slit R1 5000m into waste 100mm, A 2000mm, B rest
     cut A 1200m into C
     splice A + B 300m into D
@@ -33,6 +37,7 @@ There's one record on each line, in the order that things happened.
 |-|-|
 | `reel` | A new reel from the paper machine. |
 | `defect` | A rectangle on a reel as it was made. It can come at any point after its reel's record, even once the reel is used up. The note is optional. |
+| `found` | A defect on a roll, or on what's left of a reel, as that stands at this line. It's measured `from core` or `from outer end`, and follows its paper from then on. It may cross splices. With `across reel` it can't, and it runs the original reel's full width, so it's also on the paper that lay beside it. Its name and note are as for `defect`. |
 | `slit` | Divides paper into lanes, listed from the front edge. They have to fill its width, and one may take the `rest`. To splice in the same pass, write `slit R1 + R2 2000m into …`. |
 | `cut` | Winds that length onto a new core. |
 | `splice` | Winds two or more rolls of one width onto a new core, with the first at the center. |
@@ -58,8 +63,8 @@ There's one record on each line, in the order that things happened.
 Every roll that still has paper at the end of the log is a finished roll. Its stretches are listed
 from the core, with a splice between each and the next. A stretch is `reversed` if the end that was
 nearer the reel's core is now the outer one. A defect that was cut or slit through is a `part` on
-each roll that got some of it. After the rolls come what's left on each reel, and then the waste,
-with the defects that went into it.
+each roll that got some of it, and one that crosses a splice is a `part` on each stretch. After the
+rolls come what's left on each reel, and then the waste, with the defects that went into it.
 
 If any record is rejected, there's no report, and standard error lists each such line:
 
@@ -69,36 +74,61 @@ If any record is rejected, there's no report, and standard error lists each such
 The exit code is 0 for a report, 1 for rejected records, 2 for an unreadable log or wrong arguments,
 and 3 if the report couldn't be written in full.
 
+## The trace
+
+`tmp/reeltrace --trace D1 examples/shift.log` prints:
+
+    Defect D1 on R1, line 4: wrinkle
+      now on  reel  along reel      across reel     from core       from outer end  across
+      roll A  R1    4000m..4002m    2000mm..2050mm  4998m..5000m    0m..2m          1900mm..1950mm
+      roll B  R1    4000m..4002m    2050mm..2100mm  4998m..5000m    0m..2m          0mm..50mm
+      roll C  R1    3998.5m..4000m  2000mm..2050mm  0m..1.5m        5988.5m..5990m  1900mm..1950mm
+      roll E  R1    3998.5m..4000m  2050mm..2100mm  5998.5m..6000m  0m..1.5m        0mm..50mm
+
+Defects on different reels may share a name. Each then has a section, in the log's order. There's a
+row for each stretch that holds some of the defect, in the report's order. It places that part on its
+original reel, and then where it is now, unless that's the waste.
+
+The exit codes are the report's, and it's also 2 if no defect has the name. If the name begins with a
+dash, write `--trace=NAME`.
+
 ## What's proved, and what's tested
 
 The proofs begin with a record that's been parsed, and end with the list of rejected lines, or the
-stretches and defect positions that the report is written from. They hold for every log, and every
-square micrometre of paper.
+stretches and defect positions that the report or the trace is written from. They hold for every log,
+and every square micrometre of paper.
 
 - Each bit of each reel is in exactly one place: on a roll, in the waste or still on the reel. No
   two reels or rolls have one name.
 - No record that's been parsed makes a roll called `waste`, however it's capitalised.
 - A record is accepted if, and only if, it could have happened. It's rejected if it cites an unknown
   reel or roll, asks for more paper than is left (even by naming a roll twice), splices unequal
-  widths or too great a length, has lanes that don't fill the width, repeats a name, or puts a defect
-  off its reel. A rejected record changes no reel, roll or defect, and applying one never crashes.
+  widths or too great a length, has lanes that don't fill the width, repeats a name, puts a defect
+  off its reel or roll, or has one that's `across reel` cross a splice. A rejected record changes no
+  reel, roll or defect, and applying one never crashes.
 - The reason that's chosen for such a rejection is true, with the right names and distances. A line
   that it cites is the one where that name was given, that defect was logged or that source was last
-  unwound, which may be the rejected line itself.
+  unwound, which may be the rejected line itself. For `found`, it's the first reason that applies, and
+  a name's earliest clash.
 - An accepted slit, cut, splice, rewind or scrap takes its paper from the outside of its sources, in
   the order that it lists them, and turns it exactly once. Each lane gets its own name, its own width
   and the paper between its knives. No other paper moves.
 - So a rewind mirrors a roll exactly, and two put everything back.
-- An accepted defect is kept on the reel, and at the place, that its record gave. No later record
-  moves it, changes it or drops it.
+- An accepted `defect` is kept on the reel, and at the place, that its record gave.
+- An accepted `found` marks the paper that was at that place on that roll, once, and for `across reel`
+  the paper that lay beside it. It marks no other paper, and moves none.
+- No later record moves a defect, changes it or drops it.
 - The defect positions that are worked out for a roll, from its core and its front edge, cover each
   place whose paper came from that defect just once, and no other place. A roll that holds any of a
   defect's paper has that defect among them.
+- The parts that are worked out for a trace cover each bit of each defect of that name just once, and
+  no other paper. Each is on the roll, reel or waste that it names, at the position that it gives.
 - Each line that's read is handed on once. It changes the mill as its record says, or else not at all.
 - The rejected lines, and no others, are collected with their numbers. If there are any, no report is
   printed, and once the log is read to its end, each is printed to standard error, once and in order.
   If a log is read to its end with none, the program prints the report on the mill that it left.
-  Apart from `--help`, the exit code is 0 just when all of a report was written.
+  With `--trace`, it prints that mill's trace of that name, or exits with 2 if there's none.
+  Apart from `--help`, the exit code is 0 just when all of a report or a trace was written.
 
 Only tested:
 
@@ -108,16 +138,21 @@ Only tested:
   that would have made it.
 - The report's text: that it shows every roll, stretch and position in order, and its line numbers,
   `from outer end` and `extent` columns and waste table.
+- The trace's text: that it has a row for each stretch that holds a part, its order, its
+  sections and headings, its `from outer end` column, and that there's none just if no defect has the
+  name.
 - Where one stretch ends and the next begins, if their paper was side by side on the reel.
 - That used and cut-down rolls give their memory back, and that a reel with very many defects and
   stretches doesn't slow the report.
 
-Besides examples, generated logs are compared with a model that moves the paper cell by cell. They
-have up to six feeds and five lanes in a record, and distances as fine as a micrometre. Others, whose
-names often clash, have each rejection's text compared with a model that searches the log's history.
+Besides examples, generated logs have their reports and traces compared with a model that moves the
+paper cell by cell. They have up to six feeds and five lanes in a record, and distances as fine as a
+micrometre. Others, whose names often clash, have each rejection's text compared with a model that
+searches the log's history.
 Outside the code that applies a record, indexes and overflow are checked at run time where they aren't
 proved.
 
-A log of 20,000 reels and 800,000 defects takes about 2 seconds and 500 MB. One reel with 100,000
+A log of 20,000 reels and 800,000 defects takes about 2 seconds and 550 MB. One reel with 100,000
 defects that's cut into as many rolls takes half a second. A record's time grows with the stretches
 that it moves, so splicing one more length onto the same roll 20,000 times takes 2 seconds.
+Finding 200,000 defects on a roll with as many stretches takes about a second.
