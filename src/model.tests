@@ -439,12 +439,29 @@ const opening: List<Step> = [
   :defect(1, 5, 1, 0, 7),
 ]
 
+// Few drawn logs find a defect on a splice, so each is also tried on a roll of several stretches.
+const splicing: Step = :splice(
+  Feeds {
+    first: Pick { roll: 0, length: 3 },
+    more: [Pick { roll: 1, length: 4 }],
+    is_careful: true,
+  },
+  Pick { roll: 0, length: 2 },
+)
+
 test "the report, the traces and the rejected lines match a model that moves every cell" (
   grid: Grid,
   steps: List<Step>,
+  findings: [Finding; 2],
 ) {
+  spliced = if each(false, true) {
+    [splicing] + findings.map(finding => Step.found(finding))
+  } else {
+    []
+  }
+
   var model = Model { grid }, log = List<Text>(), accepted = List<Text>(), rejected = List<Text>()
-  for at, step in opening + steps {
+  for at, step in opening + spliced + steps {
     var next = copy model
     (record, is_accepted) = next.take_step(step, at + 1)
     log.push(record)
