@@ -4,7 +4,7 @@
 // from the roll's stretches, so no operation has to carry it along, and none can drop it.
 import ./lengths { Position, Span }
 import ./span_index { SpanIndex, times_listed }
-import ./windings { Spot, Stretch, Winding, copies, origin, origin_on_stretch, total_length }
+import ./windings { Spot, Stretch, Winding, copies, origin, total_length }
 
 // A rectangle on a reel or a roll.
 pub data Area { along: Span, across: Span }
@@ -111,8 +111,6 @@ proof fn mark_is_true(mark: Mark, stretches: [Stretch], at: Int) {
   require 0 <= at < stretches.size and lies_on(mark, stretches[at], total_length(stretches[..at]))
 
   claim mark.is_true_of(stretches)
-
-  origin_on_stretch(stretches, at)
 }
 
 // The part of `span` that's within `window`.
@@ -181,8 +179,6 @@ pub fn marks_on(stretch: Stretch, start: Position, reel: IndexedReel) -> List<Ma
       )
     }
 
-    invariant every mark in marks { lies_on(mark, stretch, start) }
-
     on_reel = part_on(reel.defects[index].area, stretch) else continue
     area = place(on_reel, stretch, start)
     marks.push(Mark { reel: stretch.reel, defect: index, area, on_reel })
@@ -220,17 +216,6 @@ pub fn locate(winding: Winding, reels: [IndexedReel]) -> List<Mark> {
           and is_defective(winding.stretches[..at], reels, probe)
       )
     }
-
-    invariant every probe: Probe {
-      times_traced(marks, probe)
-        == if is_traceable(probe, reels) {
-          copies(winding.stretches[..at], probe.spot())
-        } else {
-          0
-        }
-    }
-
-    invariant every mark in marks { mark.is_true_of(winding.stretches) }
 
     more = marks_on(stretch, start, reels[stretch.reel])
     prove every mark in more { mark.is_true_of(winding.stretches) } by {

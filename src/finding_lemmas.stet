@@ -15,10 +15,6 @@ proof fn holds_real_paper(mill: Mill, piece: Size, part: Winding) {
 
   claim every stretch in part.stretches { stretch.reel < mill.reels.size }
 
-  prove every spot: Spot {
-    copies(mill.pieces[piece].winding.stretches, spot) <= copies_in(mill.pieces, spot)
-  }
-
   prove every stretch in part.stretches { copies(part.stretches, stretch.origin(0, 0)) > 0 }
 }
 
@@ -97,10 +93,6 @@ proof fn widened_is_found(
     prove if widened.holds(spot) {
       origin(winding.stretches, start + along, 0) == only.origin(along, 0)
     }
-  }
-
-  prove every along in start..start + only.along.size() {
-    origin(winding.stretches, along, 0) == only.origin(along - start, 0)
   }
 }
 

@@ -51,7 +51,6 @@ fn find(mill: Mill, reels: [IndexedReel], name: Str) -> List<Sighting> {
 
   var sightings = List<Sighting>()
   for at, piece in mill.pieces {
-    invariant every seen in sightings { is_there(seen, mill) }
     invariant every probe: Probe {
       times_seen(sightings, probe)
         == if is_traceable(probe, reels) { copies_in(mill.pieces[..at], probe.spot()) } else { 0 }

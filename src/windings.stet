@@ -230,7 +230,7 @@ pub spec fn has_splice(stretches: [Stretch], start: Int, end: Int) -> Bool {
   any at in 1..stretches.size { start < total_length(stretches[..at]) < end }
 }
 
-pub proof fn origin_on_stretch(stretches: [Stretch], at: Int) {
+proof fn origin_on_stretch(stretches: [Stretch], at: Int) {
   require 0 <= at < stretches.size
 
   claim every along in total_length(stretches[..at])..total_length(stretches[..at + 1]) {
@@ -327,6 +327,14 @@ pub fn Winding.lane(self, between: Span) -> Winding {
   var lane = Winding.empty(between.size())
   for at, stretch in @stretches {
     invariant lane.width == between.size() and lane.length == total_length(@stretches[..at])
+
+    // The proof is found without this, but only by a long search.
+    invariant every along in 0..lane.length {
+      every across: Int {
+        origin(lane.stretches, along, across)
+          == origin(@stretches[..at], along, between.start + across)
+      }
+    }
 
     lane.wind_on(stretch.narrowed(between))
   }
