@@ -1,8 +1,7 @@
 # Notes
 
 ## Open questions
-- Should a `defect` record take `across reel` too? The ticket allows it "in either form", which is
-  read as `found`'s two forms, `from core` and `from outer end`. A `defect` still needs a range.
+None.
 
 ## Rules that must always hold
 1. Every bit of a reel is in exactly one place: on a finished roll, in the waste or still on the
@@ -10,7 +9,8 @@
 2. The end that comes off first winds up at the core, and paper that stays on its core doesn't move.
 3. Two full rewinds put everything back exactly. No position is ever rounded.
 4. A roll shows a defect exactly where it holds that defect's paper, so a defect that straddles a
-   cut or a slit is on every roll that got part of it, and on no other.
+   cut or a slit is on every roll that got part of it, and on no other. With `--min-size`, a speck is
+   counted on each of those rolls in place of being listed.
 5. A record that uses paper twice or cites an unknown reel is rejected with its line and the reason,
    and changes nothing.
 6. Every rejected record is listed, and a line that its reason cites is the one where that thing
@@ -20,8 +20,12 @@
 8. No roll is called waste, however it's capitalised.
 9. A found defect marks exactly the paper that was at that place on that roll at that line, and for
    `across reel` the paper beside it. No other paper is marked.
-10. A trace shows every bit of a defect exactly once, and agrees with the report.
+10. A trace shows every bit of a defect exactly once, and agrees with the full report.
 11. A log that was accepted before `found` and `--trace` were added gives the same report.
+12. Without `--min-size`, nothing is left out. A valid size changes no trace and no rejection.
+13. With `--min-size`, only specks are left out: defects that measure less than that size both along
+    and across. The other rows say what they say in the full report, in the same order.
+14. A roll that has specks is never said to have `no defects`.
 
 ## Other rules
 - A rewind swaps a roll's ends, never its edges, and rolls are spliced front edge to front edge.
@@ -55,4 +59,10 @@
 - A line that isn't UTF-8, or has a control character other than a tab, is rejected, even a comment.
   Unicode's line separators and marks of text direction count as control characters. CR LF is
   accepted, and so is a byte-order mark at the start of the log.
+- A speck is judged by the whole defect as its record gave it, so a sliver that a cut, a knife or a
+  splice leaves of a larger one is listed. One that's `across reel` is as wide as its original reel.
+- A section counts a speck once, however many parts of it are there. Specks from different records
+  count separately, even if they share a name. The count has no commas, like the report's other numbers.
+- The size is checked even with `--trace`. Whatever follows `--min-size` is its value, even if that
+  begins with a dash. If the option is repeated, only the last value is looked at.
 - No length can exceed 9223372036854.775807m, the most micrometres that an Int holds.
