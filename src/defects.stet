@@ -2,7 +2,7 @@
 //
 // A defect is only ever stored in its reel's own coordinates. Its place on a roll is worked out
 // from the roll's stretches, so no operation has to carry it along, and none can drop it.
-import ./lengths { Position, Span }
+import ./lengths { Extent, Position, Span }
 import ./span_index { SpanIndex, times_listed }
 import ./windings { Spot, Stretch, Winding, copies, origin, total_length }
 
@@ -13,9 +13,9 @@ pub data Area { along: Span, across: Span }
 pub data Defect {
   name: Text,
   area: Area,
+  full_length: Extent,  // The length that its record gave, which takes in all of those stretches.
   note: Text,
   found_on: Text? = none,  // The reel or roll that its record named, if that was a `found`.
-  crosses_splice: Bool = false,
 }
 
 // A reel as the paper machine made it.
@@ -272,7 +272,5 @@ pub spec fn probe_for(stretches: [Stretch], width: Int, spot: Spot, defect: Int)
 }
 
 pub fn Mark.is_whole(self, defect: Defect) -> Bool {
-  not defect.crosses_splice
-    and @area.along.size() == defect.area.along.size()
-    and @area.across.size() == defect.area.across.size()
+  @area.along.size() == defect.full_length and @area.across.size() == defect.area.across.size()
 }

@@ -7,7 +7,13 @@ fn area(along: (Position, Position), across: (Position, Position)) -> Area {
 
 // One reel, 100 long and 10 wide, with these defects.
 fn reel_with(areas: [Area]) -> List<Reel> {
-  defects = areas.map(each_area => Defect { name: "D", area: each_area, note: "" })
+  defects = areas.map(each_area => Defect {
+    name: "D",
+    area: each_area,
+    full_length: each_area.along.size(),
+    note: "",
+  })
+
   [Reel { name: "R", area: area((0, 100), (0, 10)), defects }]
 }
 

@@ -23,7 +23,7 @@ fn Mill.add_finding(edit self, finding: Finding, line: Int) {
         == times_named(old @reels, finding.name, spot) + copies(parts[..at], spot)
     }
 
-    invariant are_parts_of(finding, parts.size > 1, old @reels, @reels)
+    invariant are_parts_of(finding, old @reels, @reels)
     invariant every key, logged_on in @defect_lines {
       logged_on == ((old @defect_lines).get(key) else line)
     }
@@ -32,9 +32,9 @@ fn Mill.add_finding(edit self, finding: Finding, line: Int) {
     @reels[part.reel].defects.push(Defect {
       name: finding.name,
       area: Area { along: part.along, across: part.across },
+      full_length: finding.along.size(),
       note: finding.note,
       found_on: finding.source,
-      crosses_splice: parts.size > 1,
     })
   }
 }

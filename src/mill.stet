@@ -135,7 +135,12 @@ fn Mill.add_defect(edit self, defect: NewDefect, line: Int) {
   }
 
   @defect_lines[(index, defect.name)] = line
-  @reels[index].defects.push(Defect { name: defect.name, area: defect.area, note: defect.note })
+  @reels[index].defects.push(Defect {
+    name: defect.name,
+    area: defect.area,
+    full_length: defect.area.along.size(),
+    note: defect.note,
+  })
 }
 
 fn Mill.run_winder(edit self, run: Run, line: Int) {

@@ -153,7 +153,8 @@ spec fn Mill.gains_reel(self, reel: NewReel, after: Mill) -> Bool {
 
 // Whether `after` has the defect as it was logged, once, on the reel that has that name.
 spec fn Mill.gains_defect(self, defect: NewDefect, after: Mill) -> Bool {
-  kept = Defect { name: defect.name, area: defect.area, note: defect.note }
+  full_length = defect.area.along.end - defect.area.along.start
+  kept = Defect { name: defect.name, area: defect.area, full_length, note: defect.note }
   after.pieces == @pieces
     and after.reels.size == @reels.size
     and (any reel in @reels { reel.name == defect.reel })
@@ -213,14 +214,14 @@ spec fn times_named(reels: [Reel], name: Str, spot: Spot) -> Int {
 }
 
 // Whether each defect that the reels have gained is as the finding describes it.
-spec fn are_parts_of(finding: Finding, is_divided: Bool, before: [Reel], after: [Reel]) -> Bool {
+spec fn are_parts_of(finding: Finding, before: [Reel], after: [Reel]) -> Bool {
   every number, reel in after {
     every at, defect in reel.defects {
       if at >= (before.get(number)?.defects.size else 0) {
         defect.name == finding.name
           and defect.note == finding.note
           and defect.found_on == finding.source
-          and defect.crosses_splice == is_divided
+          and defect.full_length == finding.along.end - finding.along.start
       }
     }
   }
@@ -232,7 +233,7 @@ spec fn Mill.gains_finding(self, finding: Finding, after: Mill) -> Bool {
   after.pieces == @pieces
     and after.reels.size == @reels.size
     and keeps_defects(@reels, after.reels)
-    and are_parts_of(finding, crosses_splice(finding, winding), @reels, after.reels)
+    and are_parts_of(finding, @reels, after.reels)
     and every spot: Spot {
       times_named(after.reels, finding.name, spot)
         == times_named(@reels, finding.name, spot) + Int(@is_found(finding, winding, spot))
