@@ -1,11 +1,13 @@
 // Writes what became of the paper: the finished rolls, what's left on reels, and the waste.
 import unicode
 import ./defects { IndexedReel, Mark, locate, marks_on }
-import ./lengths { Span, in_metres, in_millimetres }
+import ./lengths { Extent, Span, in_metres, in_millimetres }
 import ./mill { Mill, Piece }
+import ./specks { sift }
 import ./windings { Winding }
 
-pub fn write(mill: Mill) -> Text {
+// With a `min_size`, the defects that are smaller than that are only counted.
+pub fn write(mill: Mill, min_size: Extent? = none) -> Text {
   // Defects are looked for among all those that were logged.
   claim before locate(_, searched) {
     searched.size == mill.reels.size
@@ -17,9 +19,10 @@ pub fn write(mill: Mill) -> Text {
   for piece in mill.pieces {
     if piece.winding.length == 0 { continue }
     match piece.kind {
-      :roll(name) => rolls.push(describe("Roll {name}", piece, reels))
-      :reel(reel) => leftovers.push(describe("Left on reel {reels[reel].name}", piece, reels))
-      :waste => waste.append(waste_rows(piece, reels))
+      :roll(name) => rolls.push(describe("Roll {name}", piece, mill, reels, min_size))
+      :reel(reel) =>
+        leftovers.push(describe("Left on reel {reels[reel].name}", piece, mill, reels, min_size))
+      :waste => waste.append(waste_rows(piece, mill, reels, min_size))
     }
   }
 
@@ -35,13 +38,13 @@ pub fn write(mill: Mill) -> Text {
   sections.join("\n")
 }
 
-fn describe(title: Str, piece: Piece, reels: [IndexedReel]) -> Text {
+fn describe(title: Str, piece: Piece, mill: Mill, reels: [IndexedReel], min_size: Extent?) -> Text {
   winding = piece.winding
   size = "{in_metres(winding.length)} long, {in_millimetres(winding.width)} wide"
   unwound = if piece.last_unwound_on is some(line) { ", last unwound on line {line}" } else { "" }
   "{title}: {size}, made on line {piece.made_on}{unwound}\n"
     + ancestry_table(winding, reels)
-    + defect_table(winding, reels)
+    + defect_table(winding, mill, reels, min_size)
 }
 
 fn ancestry_table(winding: Winding, reels: [IndexedReel]) -> Text {
@@ -62,13 +65,24 @@ fn ancestry_table(winding: Winding, reels: [IndexedReel]) -> Text {
   indented_table(["stretch", "from core", "reel", "along reel", "across reel", "direction"], rows)
 }
 
-fn defect_table(winding: Winding, reels: [IndexedReel]) -> Text {
+fn defect_table(winding: Winding, mill: Mill, reels: [IndexedReel], min_size: Extent?) -> Text {
   marks = locate(winding, reels)
   if marks.is_empty() { return "  no defects\n" }
-  indented_table(
-    ["defect", "reel", "from core", "from outer end", "across", "extent", "note"],
-    marks.map(mark => defect_row(mark, winding.length, reels[mark.reel])),
-  )
+  (listed, specks) = sift(marks, mill, min_size)
+  var text = ""
+  if not listed.is_empty() {
+    text = indented_table(
+      ["defect", "reel", "from core", "from outer end", "across", "extent", "note"],
+      listed.map(mark => defect_row(mark, winding.length, reels[mark.reel])),
+    )
+  }
+
+  if min_size is some(size) and not specks.is_empty() {
+    noun = if specks.size == 1 { "speck" } else { "specks" }
+    text.add("  {specks.size} {noun} under {in_millimetres(size)} not listed\n")
+  }
+
+  text
 }
 
 fn defect_row(mark: Mark, roll_length: Int, reel: IndexedReel) -> List<Text> {
@@ -85,10 +99,16 @@ fn defect_row(mark: Mark, roll_length: Int, reel: IndexedReel) -> List<Text> {
 }
 
 // Waste has no core to measure from, so each stretch is only given by its place on its reel.
-fn waste_rows(piece: Piece, reels: [IndexedReel]) -> List<List<Text>> {
+fn waste_rows(
+  piece: Piece,
+  mill: Mill,
+  reels: [IndexedReel],
+  min_size: Extent?,
+) -> List<List<Text>> {
   piece.winding.stretches.map(stretch => {
     reel = reels[stretch.reel]
-    names = marks_on(stretch, 0, reel).map(mark => {
+    (listed, _) = sift(marks_on(stretch, 0, reel), mill, min_size)
+    names = listed.map(mark => {
       defect = reel.defects[mark.defect]
       if mark.is_whole(defect) { defect.name } else { "{defect.name} (part)" }
     })
