@@ -1,9 +1,11 @@
-// reeltrace [--trace NAME] [FILE]
+// reeltrace [--min-size SIZE] [--trace NAME] [FILE]
 //
 // Exits with 1 if any record is rejected, 2 if the log can't be read, the arguments are wrong or no
 // defect has the name to trace, and 3 if the report or the trace couldn't be written in full.
 import cli
 import io
+import ./lengths { Extent }
+import ./lengths
 import ./mill { Mill }
 import ./records
 import ./report
@@ -24,10 +26,19 @@ import ./whereabouts
 //   scrap E 20m
 data Options {
   file: cli.FileOrDash?,
-  trace: Text?,  // in place of the report, print where each defect of that name is
+  min_size: cli.AnyText?,  // only count defects under this size, such as 5mm, both along and across
+  trace: Text?,            // in place of the report, print where each defect of that name is
 }
 
-Options is cli.Cli { file as "FILE", trace as "--trace NAME" }
+Options is cli.Cli {
+  file as "FILE", min_size as "--min-size SIZE", trace as "--trace NAME"
+}
+
+fn parse_size(text: Str) -> Extent? {
+  Extent.of(lengths.parse(text) catch _ { return none })
+}
+
+spec fn was_size_refused() -> Bool { parse_size returned none }
 
 spec fn was_any_rejected() -> Bool { records.parse failed _ or Mill.apply failed _ }
 
@@ -68,7 +79,7 @@ fn main() -> u8 {
 
   // Unless the command line is refused, the log is read, and a good one gets its report, or its
   // trace if there's a defect to trace.
-  claim cli.read<Options> failed _ or read_log called
+  claim cli.read<Options> failed _ or was_size_refused() or read_log called
   claim if not was_any_rejected() {
     after read_log(_) returned _ { io.write_stdout called or whereabouts.write returned none }
   }
@@ -87,7 +98,7 @@ fn main() -> u8 {
     any read_log(_) returned log { identical(log, tracer) }
   }
 
-  claim before report.write(mill) {
+  claim before report.write(mill, _) {
     any Tracer.finish(_) returned left { identical(left, mill) }
   }
 
@@ -96,12 +107,12 @@ fn main() -> u8 {
       and any cli.read<Options> returned options { options.trace == name }
   }
 
-  claim before report.write(_) {
+  claim before report.write(_, _) {
     any cli.read<Options> returned options { options.trace is none }
   }
 
   claim before io.write_stdout(bytes) {
-    (any report.write(_) returned text { text.bytes == bytes })
+    (any report.write(_, _) returned text { text.bytes == bytes })
       or any whereabouts.write(_, _) returned traced {
         traced is some(text) and text.bytes == bytes
       }
@@ -113,10 +124,16 @@ fn main() -> u8 {
   claim cli.read<Options> failed _ or (result == 0) == (io.write_stdout returned _)
 
   options = cli.read<Options>("reeltrace") catch e { return cli.report(e) }
+  var min_size: Extent? = none
+  if options.min_size is some(given) {
+    min_size = parse_size(given.text())
+      else return io.report(2, "reeltrace: --min-size needs a distance above zero, such as 5mm")
+  }
+
   tracer = read_log(options.file) catch e { return io.report(2, "reeltrace: {e}") }
   mill = tracer.finish() catch rejected { return reject(rejected.problems) }
   text = match options.trace {
-    none => report.write(mill)
+    none => report.write(mill, min_size)
     some(name) => whereabouts.write(mill, name) else {
       io.print_error("reeltrace: no defect is named {name}")
       return 2
