@@ -1,6 +1,7 @@
 // Compares whole reports and traces with those of a slow model, which shares no code with the
 // program. It divides the paper into cells, keeps every one, and moves them a row at a time as a
 // winder would.
+import ./lengths { Extent }
 import ./report
 import ./tracer { Tracer }
 import ./whereabouts
@@ -60,7 +61,9 @@ data ReelSize { name: Text, length: Int, width: Int }
 
 // A cell is given by its reel, and by how far along and across that it lay.
 type Cell = (Text, Int, Int)
-data Flaw { name: Text, on: Text, line: Int, cells: Set<Cell> }
+
+// Its length is the number of rows that its record took in.
+data Flaw { name: Text, on: Text, line: Int, length: Int, cells: Set<Cell> }
 
 type Model {
   grid: Grid,
@@ -102,7 +105,7 @@ fn Model.take_step(edit self, step: Step, line: Int) -> (Text, Bool) {
       reel = @reels[index % @reels.size]
       (end, edge) = (along + length + 1, across / 2 + width / 2 + 1)
       fits = end <= reel.length and edge <= reel.width
-      var flaw = Flaw { name, on: reel.name, line, cells: Set() }
+      var flaw = Flaw { name, on: reel.name, line, length: end - along, cells: Set() }
       for row in along..end {
         for column in across / 2..edge { flaw.cells.add((reel.name, row, column)) }
       }
@@ -182,7 +185,7 @@ fn Model.find(edit self, finding: Finding, line: Int) -> (Text, Bool) {
 
   rows = (if finding.is_from_core { roll.rows } else { roll.rows.reversed() })[start..end]
   if edges is none and rows.any(row => row.history != rows[0].history) { return (record, false) }
-  var flaw = Flaw { name, on: roll.name, line, cells: Set() }
+  var flaw = Flaw { name, on: roll.name, line, length: rows.size, cells: Set() }
   for row in rows {
     reel = @reels.first_where(made => made.name == row.reel) else panic("no such reel")
     columns = edges.map(((near, far)) => copy row.across[near..far]) else count_from(0, reel.width)
@@ -323,7 +326,14 @@ fn Model.place_on(self, roll: Roll, seen: Sighting) -> Text {
   "{@range_along(seen.rows)} {from_outside} {@range_across(seen.columns)}"
 }
 
-fn Model.describe(self, title: Str, roll: Roll) -> List<Text> {
+fn Model.longer_side(self, flaw: Flaw) -> Int {
+  width = flaw.cells.size / flaw.length
+  max(flaw.length * @grid.along.micrometres, width * @grid.across.micrometres)
+}
+
+fn Model.is_speck(self, flaw: Flaw, min_size: Int) -> Bool { @longer_side(flaw) < min_size }
+
+fn Model.describe(self, title: Str, roll: Roll, min_size: Int) -> List<Text> {
   size = "{@shown_along(roll.rows.size)} long, {@shown_across(roll.rows[0].across.size)} wide"
   var lines: List<Text> = [
     "{title} {roll.name}: {size}, made on line {roll.line}{roll.unwound}",
@@ -337,31 +347,42 @@ fn Model.describe(self, title: Str, roll: Roll) -> List<Text> {
     sightings.append(@inspect(roll, stretch))
   }
 
-  lines.push(
-    if sightings.is_empty() {
-      "no defects"
-    } else {
-      "defect reel from core from outer end across extent note"
-    }
-  )
-  for seen in sightings.sorted_by(each_one => (each_one.rows[0], each_one.columns[0])) {
+  if sightings.is_empty() { lines.push("no defects") }
+  listed = sightings.filter(seen => not @is_speck(seen.flaw, min_size))
+  if listed.size > 0 {
+    lines.push("defect reel from core from outer end across extent note")
+  }
+
+  for seen in listed.sorted_by(each_one => (each_one.rows[0], each_one.columns[0])) {
     place = @place_on(roll, seen)
     lines.push(
       "{seen.flaw.name} {seen.reel} {place} {if seen.is_whole() { "whole" } else { "part" }}"
     )
   }
 
+  specks = @flaws.count(flaw => {
+    @is_speck(flaw, min_size) and sightings.any(seen => seen.flaw.line == flaw.line)
+  })
+
+  if specks == 1 {
+    lines.push("1 speck under {written(min_size, "mm")} not listed")
+  }
+
+  if specks > 1 {
+    lines.push("{specks} specks under {written(min_size, "mm")} not listed")
+  }
+
   lines
 }
 
-fn Model.report_lines(self) -> List<Text> {
+fn Model.report_lines(self, min_size: Int = 0) -> List<Text> {
   held = @rolls.filter(roll => roll.rows.size > 0)
   var lines = held
     .filter(roll => not roll.is_reel and roll.name != "")
-    .flat_map(roll => @describe("Roll", roll))
+    .flat_map(roll => @describe("Roll", roll, min_size))
   if lines.is_empty() { lines.push("No finished rolls") }
   for roll in held {
-    if roll.is_reel { lines.append(@describe("Left on reel", roll)) }
+    if roll.is_reel { lines.append(@describe("Left on reel", roll, min_size)) }
   }
 
   waste = held.filter(roll => roll.name == "")
@@ -372,6 +393,7 @@ fn Model.report_lines(self) -> List<Text> {
   for roll in waste {
     for stretch in roll.stretches() {
       names = @inspect(roll, stretch)
+        .filter(seen => not @is_speck(seen.flaw, min_size))
         .map(seen => seen.flaw.name + if seen.is_whole() { "" } else { " (part)" })
       lines.push("{roll.line} {@source_of(roll, stretch)} {names.join(", ")}".trim_end())
     }
@@ -415,7 +437,7 @@ fn Model.trace_row(self, roll: Roll, seen: Sighting) -> Text {
 }
 
 // The program's report or trace without its layout, or else the lines that it rejects.
-fn outcome(log: [Text], traced: Str? = none) -> List<Text> {
+fn outcome(log: [Text], traced: Str? = none, min_size: Extent? = none) -> List<Text> {
   var tracer = Tracer.new()
   for line in log { tracer.add_line(line) }
   mill = tracer.finish() catch rejected {
@@ -424,7 +446,7 @@ fn outcome(log: [Text], traced: Str? = none) -> List<Text> {
 
   text = match traced {
     some(name) => whereabouts.write(mill, name) else "no such defect"
-    none => report.write(mill)
+    none => report.write(mill, min_size)
   }
 
   text.lines().filter(line => line != "").map(line => line.words().list().join(" "))
@@ -472,6 +494,13 @@ test "the report, the traces and the rejected lines match a model that moves eve
   expect outcome(accepted) == model.report_lines()
   for name in Set.of(model.flaws.map(flaw => flaw.name)) {
     expect outcome(accepted, name) == model.trace_lines(name)
+  }
+
+  // Each flaw is tried at the largest size that lists it, and at the smallest that doesn't.
+  for size in Set.of(model.flaws.map(flaw => model.longer_side(flaw))) {
+    for min_size in [size, size + 1] {
+      expect outcome(accepted, min_size: Extent(min_size)) == model.report_lines(min_size)
+    }
   }
 
   if not rejected.is_empty() { expect outcome(log) == rejected }
