@@ -21,6 +21,14 @@ awk 'BEGIN {
 "$PROGRAM" --trace streak spliced.log > trace
 [ "$(grep -c '^  roll B ' trace)" = 200000 ]
 
+# No part of the streak is over 1m, but it's measured whole, and as a speck it's counted once.
+"$PROGRAM" --min-size 200000m spliced.log > report
+[ "$(grep -c '^  streak .* part$' report)" = 200000 ]
+[ "$(grep -c '^  F' report)" = 0 ]
+[ "$(tail -n 1 report)" = '  200000 specks under 200000000mm not listed' ]
+"$PROGRAM" --min-size 200001m spliced.log > report
+[ "$(tail -n 1 report)" = '  200001 specks under 200001000mm not listed' ]
+
 # 50,000 reels each have a defect of the same name, which is on two rolls and in the waste.
 awk 'BEGIN {
   for (r = 0; r < 50000; r++) {
