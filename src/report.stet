@@ -3,7 +3,7 @@ import unicode
 import ./defects { IndexedReel, Mark, locate, marks_on }
 import ./lengths { Extent, Span, in_metres, in_millimetres }
 import ./mill { Mill, Piece }
-import ./specks { sift }
+import ./specks { remove_specks }
 import ./windings { Winding }
 
 // With a `min_size`, the defects that are smaller than that are only counted.
@@ -66,23 +66,25 @@ fn ancestry_table(winding: Winding, reels: [IndexedReel]) -> Text {
 }
 
 fn defect_table(winding: Winding, mill: Mill, reels: [IndexedReel], min_size: Extent?) -> Text {
-  marks = locate(winding, reels)
+  var marks = locate(winding, reels)
   if marks.is_empty() { return "  no defects\n" }
-  (listed, specks) = sift(marks, mill, min_size)
-  var text = ""
-  if not listed.is_empty() {
-    text = indented_table(
-      ["defect", "reel", "from core", "from outer end", "across", "extent", "note"],
-      listed.map(mark => defect_row(mark, winding.length, reels[mark.reel])),
-    )
+  specks = remove_specks(edit marks, mill, min_size)
+  tally = if min_size is some(size) and not specks.is_empty() {
+    speck_line(specks.size, size)
+  } else {
+    ""
   }
 
-  if min_size is some(size) and not specks.is_empty() {
-    noun = if specks.size == 1 { "speck" } else { "specks" }
-    text.add("  {specks.size} {noun} under {in_millimetres(size)} not listed\n")
-  }
+  if marks.is_empty() { return tally }
+  indented_table(
+    ["defect", "reel", "from core", "from outer end", "across", "extent", "note"],
+    marks.map(mark => defect_row(mark, winding.length, reels[mark.reel])),
+  ) + tally
+}
 
-  text
+fn speck_line(count: Int, min_size: Extent) -> Text {
+  noun = if count == 1 { "speck" } else { "specks" }
+  "  {count} {noun} under {in_millimetres(min_size)} not listed\n"
 }
 
 fn defect_row(mark: Mark, roll_length: Int, reel: IndexedReel) -> List<Text> {
@@ -107,8 +109,9 @@ fn waste_rows(
 ) -> List<List<Text>> {
   piece.winding.stretches.map(stretch => {
     reel = reels[stretch.reel]
-    (listed, _) = sift(marks_on(stretch, 0, reel), mill, min_size)
-    names = listed.map(mark => {
+    var marks = marks_on(stretch, 0, reel)
+    _ = remove_specks(edit marks, mill, min_size)
+    names = marks.map(mark => {
       defect = reel.defects[mark.defect]
       if mark.is_whole(defect) { defect.name } else { "{defect.name} (part)" }
     })

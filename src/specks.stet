@@ -4,22 +4,20 @@ import ./lengths { Extent }
 import ./mill { Mill }
 
 // A defect is measured whole, so that a sliver of a large one isn't taken for a speck.
-fn is_speck(defect: Defect, min_size: Extent?) -> Bool {
-  min_size is some(size) and defect.full_length < size and defect.area.across.size() < size
+fn is_speck(defect: Defect, size: Extent) -> Bool {
+  defect.full_length < size and defect.area.across.size() < size
 }
 
-// Returns the marks to list, and the line of each speck that the others belong to. A speck is known
-// by its line, since it may have several marks, even from different reels, or share its name.
-pub fn sift(marks: [Mark], mill: Mill, min_size: Extent?) -> (List<Mark>, Set<Int>) {
-  var listed = List<Mark>(), specks = Set<Int>()
+// Takes the specks' marks out, and returns the lines that logged them. A speck is known by its
+// line, since it may have several marks, even from different reels, or share its name.
+pub fn remove_specks(edit marks: List<Mark>, mill: Mill, min_size: Extent?) -> Set<Int> {
+  var lines = Set<Int>()
+  size = min_size else return lines
   for mark in marks {
     defect = mill.reels[mark.reel].defects[mark.defect]
-    if is_speck(defect, min_size) {
-      specks.add(mill.line_of_defect(mark.reel, defect.name))
-    } else {
-      listed.push(mark)
-    }
+    if is_speck(defect, size) { lines.add(mill.line_of_defect(mark.reel, defect.name)) }
   }
 
-  (listed, specks)
+  marks.retain(mark => not is_speck(mill.reels[mark.reel].defects[mark.defect], size))
+  lines
 }
