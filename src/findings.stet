@@ -49,7 +49,10 @@ fn Mill.paper_at(self, finding: Finding) -> List<Stretch> {
   }
 
   claim if succeeds {
-    every part in result { part.reel < @reels.size }
+    every part in result {
+      part.reel < @reels.size
+        and part.across.size() == (finding.across else @reels[part.reel].area.across).size()
+    }
   }
 
   source = finding.source

@@ -111,6 +111,16 @@ fn main() -> u8 {
     any cli.read<Options> returned options { options.trace is none }
   }
 
+  // The report gets the size that was asked for, and none if none was.
+  claim before report.write(_, size) {
+    any cli.read<Options> returned options {
+      match options.min_size {
+        some(given) => size is not none and parse_size(given.text()) == size
+        none => size is none
+      }
+    }
+  }
+
   claim before io.write_stdout(bytes) {
     (any report.write(_, _) returned text { text.bytes == bytes })
       or any whereabouts.write(_, _) returned traced {
@@ -119,6 +129,7 @@ fn main() -> u8 {
   }
 
   claim if whereabouts.write returned none { result == 2 }
+  claim if was_size_refused() { result == 2 and read_log never called }
 
   // A script can tell from the exit code whether it got a whole report.
   claim cli.read<Options> failed _ or (result == 0) == (io.write_stdout returned _)

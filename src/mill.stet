@@ -62,6 +62,10 @@ pub type Mill {
 
 pub fn Mill.new() -> Mill { Mill {} }
 
+pub spec fn Mill.is_logged_on(self, reel: Size, name: Str, line: Int) -> Bool {
+  @defect_lines.get((reel, name)) == line
+}
+
 pub fn Mill.line_of_defect(self, reel: Size, name: Str) -> Int {
   @defect_lines.get((reel, name)) else panic("the reel has no defect of that name")
 }

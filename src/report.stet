@@ -14,6 +14,9 @@ pub fn write(mill: Mill, min_size: Extent? = none) -> Text {
       and every at, reel in mill.reels { searched[at].defects == reel.defects }
   }
 
+  // Every section is held to the size that was asked for.
+  claim before remove_specks(_, _, size) { size == min_size }
+
   reels = mill.reels.map(reel => IndexedReel(reel))
   var rolls = List<Text>(), leftovers = List<Text>(), waste = List<List<Text>>()
   for piece in mill.pieces {

@@ -222,6 +222,7 @@ spec fn are_parts_of(finding: Finding, before: [Reel], after: [Reel]) -> Bool {
           and defect.note == finding.note
           and defect.found_on == finding.source
           and defect.full_length == finding.along.end - finding.along.start
+          and defect.area.across.size() == (finding.across else reel.area.across).size()
       }
     }
   }
