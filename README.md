@@ -18,6 +18,7 @@ report for [that log](examples/shift.log). One of its rolls looks like this:
       D2      R2    4999.96m..5000m  990m..990.04m   200mm..240mm    whole   hole
 
 With `--trace NAME`, it prints [where that defect went](#the-trace) in place of the report.
+With `--min-size 5mm`, the report only counts [defects that are smaller than that](#specks).
 
 ## The log
 
@@ -74,6 +75,19 @@ If any record is rejected, there's no report, and standard error lists each such
 The exit code is 0 for a report, 1 for rejected records, 2 for an unreadable log or wrong arguments,
 and 3 if the report couldn't be written in full.
 
+## Specks
+
+With `--min-size SIZE`, a defect that measures less than that both along and across is a speck. It's
+measured whole, as it was logged, so even a small part of a larger defect is listed. A speck has no
+row. Each roll, or what's left on a reel, ends with a count of those that it holds any part of, if
+there are any:
+
+      2 specks under 5mm not listed
+
+The waste table keeps its rows, and neither names specks nor counts them. Traces and rejections don't
+change. The size is a distance above zero, written as in the log. With any other value, the log isn't
+read and the exit code is 2.
+
 ## The trace
 
 `tmp/reeltrace --trace D1 examples/shift.log` prints:
@@ -117,10 +131,18 @@ and every square micrometre of paper.
 - An accepted `defect` is kept on the reel, and at the place, that its record gave.
 - An accepted `found` marks the paper that was at that place on that roll, once, and for `across reel`
   the paper that lay beside it. It marks no other paper, and moves none.
+- Each part of a defect is kept with the whole defect's length and width, as its record gave them.
+  For `across reel`, the width is the reel's.
 - No later record moves a defect, changes it or drops it.
 - The defect positions that are worked out for a roll, from its core and its front edge, cover each
   place whose paper came from that defect just once, and no other place. A roll that holds any of a
   defect's paper has that defect among them.
+- Removing the specks from a roll's defect positions removes just those of defects under the size in
+  both directions, and leaves the rest as they were, in order. It collects the line that logged each
+  of those specks, and no other line, so a roll with any defect keeps a position or a speck to count.
+  With no size, it removes nothing.
+- The size that's used for that is the one read from `--min-size`. If that's refused, the log isn't
+  read and the exit code is 2.
 - The parts that are worked out for a trace cover each bit of each defect of that name just once, and
   no other paper. Each is on the roll, reel or waste that it names, at the position that it gives.
 - Each line that's read is handed on once. It changes the mill as its record says, or else not at all.
@@ -138,6 +160,8 @@ Only tested:
   that would have made it.
 - The report's text: that it shows every roll, stretch and position in order, and its line numbers,
   `from outer end` and `extent` columns and waste table.
+- Which sizes are refused, and how specks show in the report's text: that every section and waste row
+  has them removed, the line that counts them, and that `no defects` never stands in for it.
 - The trace's text: that it has a row for each stretch that holds a part, its order, its
   sections and headings, its `from outer end` column, and that there's none just if no defect has the
   name.
@@ -147,7 +171,8 @@ Only tested:
 
 Besides examples, generated logs have their reports and traces compared with a model that moves the
 paper cell by cell. They have up to six feeds and five lanes in a record, and distances as fine as a
-micrometre. Others, whose names often clash, have each rejection's text compared with a model that
+micrometre. Their reports are also compared on either side of each size at which a defect becomes a
+speck. Others, whose names often clash, have each rejection's text compared with a model that
 searches the log's history.
 Outside the code that applies a record, indexes and overflow are checked at run time where they aren't
 proved.
