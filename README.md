@@ -137,37 +137,41 @@ and every square micrometre of paper.
 - The defect positions that are worked out for a roll, from its core and its front edge, cover each
   place whose paper came from that defect just once, and no other place. A roll that holds any of a
   defect's paper has that defect among them.
-- Removing the specks from a roll's defect positions removes just those of defects under the size in
-  both directions, and leaves the rest as they were, in order. It collects the line that logged each
-  of those specks, and no other line, so a roll with any defect keeps a position or a speck to count.
-  With no size, it removes nothing.
-- The size that's used for that is the one read from `--min-size`. If that's refused, the log isn't
-  read and the exit code is 2.
+- Leaving specks out of a roll's defects removes just those that are under the size in both directions.
+  The rest stay as they were, in order. All the specks that are removed, and only those, are set aside
+  to be counted. Without `--min-size`, nothing is removed.
+- Once the size has been read, it's used unchanged. If it's refused, the log isn't read and the exit
+  code is 2.
 - The parts that are worked out for a trace cover each bit of each defect of that name just once, and
   no other paper. Each is on the roll, reel or waste that it names, at the position that it gives.
-- Each line that's read is handed on once. It changes the mill as its record says, or else not at all.
-- The rejected lines, and no others, are collected with their numbers. If there are any, no report is
-  printed, and once the log is read to its end, each is printed to standard error, once and in order.
-  If a log is read to its end with none, the program prints the report on the mill that it left.
-  With `--trace`, it prints that mill's trace of that name, or exits with 2 if there's none.
-  Apart from `--help`, the exit code is 0 just when all of a report or a trace was written.
+- Each line that's read does what its record says, once, or else changes no reel, roll or defect.
+- If any line is rejected, no report or trace is printed. Once the log is read to its end, the rejected
+  lines, and no others, are listed on standard error with their numbers, once each and in order.
+- If a log is read to its end and no line is rejected, its report is printed. With `--trace`, the trace
+  of that name is printed, or the exit code is 2 if there's none.
+- Apart from `--help` and wrong arguments, the exit code is 0 just when all of a report or a trace was
+  written.
 
 Only tested:
 
-- Opening the log, splitting it into lines, giving them all to one mill, and parsing each one,
+- Opening the log, splitting it into lines, following them all as one history, and parsing each one,
   including its names and distances, and refusing a note that holds a range.
+- Reading the arguments, including what distance `--min-size` is read as, and which sizes are refused.
+- Which exit code is given for rejected records, an unreadable log, other wrong arguments or lost output.
 - Putting a reason and its line into words, and the pointer from an unknown roll to the rejected line
   that would have made it.
-- The report's text: that it shows every roll, stretch and position in order, and its line numbers,
-  `from outer end` and `extent` columns and waste table.
-- Which sizes are refused, and how specks show in the report's text: that every section and waste row
-  has them removed, the line that counts them, and that `no defects` never stands in for it.
+- The report's text: that it shows every roll, stretch and position, in order and with the right
+  distances, and says `no defects` only where there are none. This includes its line numbers, its
+  `direction`, `from outer end` and `extent` columns and its waste table.
+- How specks show in the report's text: that every section and waste row has them removed, that the
+  count is right, and that `no defects` never stands in for it.
 - The trace's text: that it has a row for each stretch that holds a part, its order, its
   sections and headings, its `from outer end` column, and that there's none just if no defect has the
   name.
-- Where one stretch ends and the next begins, if their paper was side by side on the reel.
+- Where one stretch ends and the next begins, if their paper was side by side on the reel. That decides
+  whether a defect there that's `across reel` is rejected for crossing a splice.
 - That used and cut-down rolls give their memory back, and that a reel with very many defects and
-  stretches doesn't slow the report.
+  stretches doesn't slow the report, if those stretches lie end to end.
 
 Besides examples, generated logs have their reports and traces compared with a model that moves the
 paper cell by cell. They have up to six feeds and five lanes in a record, and distances as fine as a
@@ -181,3 +185,5 @@ A log of 20,000 reels and 800,000 defects takes about 2 seconds and 550 MB. One 
 defects that's cut into as many rolls takes half a second. A record's time grows with the stretches
 that it moves, so splicing one more length onto the same roll 20,000 times takes 2 seconds.
 Finding 200,000 defects on a roll with as many stretches takes about a second.
+A report's time grows with a reel's lanes times its defects, so 400 lanes and a million defects take
+about half a minute.
