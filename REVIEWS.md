@@ -42,3 +42,47 @@ None of these breaks a rule, but each could hurt a user. Each log begins with
 6. **Is a camera's log ever slit into hundreds of lanes?** A report's time grows with lanes times
    defects, even with `--min-size`. One reel with a million defects takes 4 seconds in 10 lanes, and
    28 seconds in 400. With 10,000 defects, 400 lanes take 0.2 seconds.
+
+## 2027-01-06, at 97abd8f
+
+**No bug was found.** This review looked where the one above didn't.
+
+### What was tried
+All of it was run on the built program.
+
+- Parsing: 300,000 records with typing slips, against a separate grammar, and 100,000 distances with
+  many digits or near the largest, against exact fractions. Just the right ones were refused, and the
+  other distances were printed exactly.
+- Every Unicode character, in a name and in a note, against Unicode 14's tables. Each that should be
+  refused was. So were 128 private-use ones (U+10FE80 to U+10FEFF), which is harmless.
+- 1,000 generated logs, with sizes up to the largest. 13 were rightly rejected for too long a splice.
+  The rest gave the same report as the build from before `found` (223a15c), even with defects named
+  `found` or `core`, and two more rewinds left each roll's tables unchanged.
+- In 834 of those, a row of the report was logged again with `found`, from each end. Both traced to the
+  same paper as that row. The reports and traces matched the build from before `--min-size` (14a3895).
+- Streams: signals while reading and writing, a log sent a byte at a time, non-blocking pipes, a
+  terminal, a reset socket, a limit on the output's size, and 200,000 rejections sent to a slow reader.
+  No partial report exited with 0.
+- Arguments: names to trace such as `-`, `--help` and `a=b`, missing and empty values, mistyped options,
+  two files, and a file name that isn't UTF-8.
+- Size: one found defect over 200,000 splices, a trace with 100,000 sections, 110,000 rolls from a reel
+  with 500,000 defects, 200,000 names in one waste row, a million rejections, and a 2 GB report. Each
+  took 5 seconds or less.
+
+### For the owner to decide
+These follow the six above, and each log begins in the same way. None breaks a rule, but each can make
+a bad roll look clean, with exit code 0.
+
+7. **Should a record that repeats the line before it get a warning?** Take
+   `defect D on R along 85m..86m across 0mm..50mm`, `scrap R 10m` and `rewind R into A`. If the `scrap`
+   line is entered twice, it takes the next 10m, so D goes to the waste and A has `no defects`. A
+   repeated `cut` is caught by its new roll's name, but a `scrap` has none.
+8. **Should a `found` on a roll that's been cut down get a warning?** After `cut R 60m into A`, the
+   record `found F on A from outer end 3m..4m across 0mm..5mm` and then `cut A 20m into B` put F on B.
+   If the `found` is entered late, after that cut, it marks other paper on A, and B isn't traced. That's
+   as you asked, but a late entry is only caught if the roll is used up or the defect no longer fits.
+9. **Should a note be refused if it only looks as if it holds a range?** As in question 2, roll B has
+   `no defects` if the second place is `500mm..600mm` with a zero-width space after the dots, or
+   `５００mm..６００mm` in full-width digits, or `500mm…600mm`. The first can't be seen on screen.
+10. **Should a trace mention names that differ only in capitals?** That they're different is already
+    settled. But with `D1` on one reel and `d1` on another, `--trace D1` gives no hint of the second.
