@@ -475,3 +475,40 @@ test "the help lists --min-size" with scenarios {
     expect run_command("--help").stdout.contains("\n  --min-size SIZE ")
   })
 }
+
+fn given_twice(option: Str) -> CommandResult {
+  CommandResult { exit_code: 2, stderr: "reeltrace: {option} was given twice (see --help)\n" }
+}
+
+test "a second trace is refused, and doesn't replace the first" with scenarios {
+  input = """
+    reel R length 100m width 1000mm
+    defect P on R along 1m..2m across 0mm..1mm
+    defect X on R along 1m..2m across 500mm..501mm
+    slit R into A 400mm, B rest
+
+    """
+  with_tool(() => {
+    expect run_command("--trace P --trace X", input: input) == given_twice("--trace")
+  })
+}
+
+test "a second size is refused before the log is read" with scenarios {
+  with_tool(() => {
+    expect run_command("--min-size=5mm --trace P --min-size 5mm", input: "scrap A\n")
+      == given_twice("--min-size")
+  })
+}
+
+test "a repeated option is refused however it's written, and whatever its values" with scenarios {
+  (option, values) = each(("--trace", ["D1", "D2", "D9"]), ("--min-size", ["5mm", "1m", "-x"]))
+  uses = values.flat_map(value => [" ", "="].map(joint => "{option}{joint}{value}"))
+  between = each("", "shift.log", "missing.log")
+  with_tool(() => {
+    for first in uses {
+      for second in uses {
+        expect run_command("{first} {between} {second}") == given_twice(option)
+      }
+    }
+  })
+}
