@@ -26,6 +26,7 @@ None.
 13. With `--min-size`, only specks are left out: defects that measure less than that size both along
     and across. The other rows say what they say in the full report, in the same order.
 14. A roll that has specks is never said to have `no defects`.
+15. A trace that's asked for is either printed or refused, never passed over.
 
 ## Other rules
 - A rewind swaps a roll's ends, never its edges, and rolls are spliced front edge to front edge.
@@ -64,5 +65,8 @@ None.
 - A section counts a speck once, however many parts of it are there. Specks from different records
   count separately, even if they share a name. The count has no commas, like the report's other numbers.
 - The size is checked even with `--trace`. Whatever follows `--min-size` is its value, even if that
-  begins with a dash. If the option is repeated, only the last value is looked at.
+  begins with a dash.
+- Options are read from the left, as far as the first that's repeated, unknown or without its value,
+  or `--help`. So `--trace P --trace` is refused for its missing name, and `--trace P --help` only
+  asks for the help.
 - No length can exceed 9223372036854.775807m, the most micrometres that an Int holds.

@@ -19,6 +19,7 @@ report for [that log](examples/shift.log). One of its rolls looks like this:
 
 With `--trace NAME`, it prints [where that defect went](#the-trace) in place of the report.
 With `--min-size 5mm`, the report only counts [defects that are smaller than that](#specks).
+If either option is given twice, even with the same value, the log isn't read and the exit code is 2.
 
 ## The log
 

@@ -134,7 +134,7 @@ fn main() -> u8 {
   // A script can tell from the exit code whether it got a whole report.
   claim cli.read<Options> failed _ or (result == 0) == (io.write_stdout returned _)
 
-  options = cli.read<Options>("reeltrace") catch e { return cli.report(e) }
+  options = cli.read<Options>("reeltrace", reject_repeats: true) catch e { return cli.report(e) }
   var min_size: Extent? = none
   if options.min_size is some(given) {
     min_size = parse_size(given.text())
