@@ -223,3 +223,54 @@ test "no name is waste, however it's capitalised, but a longer one can hold that
     expect parse(record.replace("?", word)) fails Malformed { .. }
   }
 }
+
+// Each form of record that can end in a comment, with a space between every two words or marks.
+const records_without_notes = [
+  "reel R length 1m width 1m",
+  "rewind R into A",
+  "cut R 1m into A",
+  "splice R + S 1m + T into A",
+  "slit R 1m + S into A 1m , waste 1mm , B rest",
+  "scrap R",
+  "scrap R 1m",
+]
+
+const records_with_notes = [defect_with_no_note, finding_with_no_note, across_the_reel]
+
+// The record with a ? before each word but the first, and in place of each of those.
+fn places_inside(record: Str) -> List<Text> {
+  words = record.words().list()
+  var places = List<Text>()
+  for at in 1..words.size {
+    for next in [at, at + 1] {
+      places.push("{words[..at].join(" ")} ? {words[next..].join(" ")}")
+    }
+  }
+
+  places
+}
+
+test "anywhere in a record, a word that begins with # and a digit is refused as a wrong word" {
+  word = "#{each(0..10)}{each("", "0m", "m..99m", "#", "é")}"
+  places = records_without_notes.flat_map(record => places_inside(record) + ["{record} ?"])
+    + records_with_notes.flat_map(record => places_inside(record))
+  for spaced in places {
+    tight = spaced.replace(" , ", ",").replace(" + ", "+")
+    for place in [spaced, tight, spaced.replace(" ", "\t")] {
+      // Waste is wrong everywhere, since it isn't a keyword, a name or a distance.
+      (wanted, some("")) = reason(place.replace("?", "Waste")).cut_text("found 'Waste'")
+        else panic("Waste is refused by name")
+      expect reason(place.replace("?", word)) == "{wanted}found '{word}'"
+    }
+  }
+}
+
+test "any other word that begins with # starts a comment, which may hold #2" {
+  record = each(records_without_notes)
+  comment = each("#", "# 2", "#\t2", "##2", "#B 20m", "#-2", "#/", "#:", "#,2", "#２", "#on #2")
+  expect parse("{record} {comment}") == parse(record)
+}
+
+test "a line whose first word begins with # and a digit is a comment" {
+  expect parse("{each("", " ", "\t ")}#{each(0..10)}{each("", " scrap A", "0m #2")}") is none
+}
