@@ -21,12 +21,14 @@ None.
 9. A found defect marks exactly the paper that was at that place on that roll at that line, and for
    `across reel` the paper beside it. No other paper is marked.
 10. A trace shows every bit of a defect exactly once, and agrees with the full report.
-11. A log that was accepted before `found` and `--trace` were added gives the same report.
+11. A log that was accepted before `found` and `--trace` were added gives the same report, unless
+    rule 16 now rejects it.
 12. Without `--min-size`, nothing is left out. A valid size changes no trace and no rejection.
 13. With `--min-size`, only specks are left out: defects that measure less than that size both along
     and across. The other rows say what they say in the full report, in the same order.
 14. A roll that has specks is never said to have `no defects`.
 15. A trace that's asked for is either printed or refused, never passed over.
+16. No part of a record is dropped because a word begins with `#` and a digit.
 
 ## Other rules
 - A rewind swaps a roll's ends, never its edges, and rolls are spliced front edge to front edge.

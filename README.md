@@ -53,7 +53,10 @@ There's one record on each line, in the order that things happened.
 - A distance is in `m` or `mm`, as fine as a micrometre. A finer one is rejected, not rounded.
 - Only a lane that's written `waste` is waste. `Waste`, or any other mix of capitals, is rejected,
   since no name can be that word.
-- A word that begins with `#` starts a comment, except in a defect's note.
+- A line whose first word begins with `#` is a comment. So is the rest of a line from a later word that
+  begins with `#`, unless `0` to `9` directly follows the `#`, or it's in a defect's note. So a stray
+  space in the name `A#2`, as in `scrap A #2 20m`, gets the record rejected, but `scrap A #B 20m` still
+  scraps all of A. A name can't begin with `#`.
 - A note is the rest of its line, and needs no quotes. It can't hold a range, so log each area as its
   own defect. The record is rejected if its note has two dots directly followed by a digit, even after
   a `#`. A place that's written any other way, such as `500mm-600mm`, is only a note, and isn't traced.

@@ -48,8 +48,9 @@ pub fn parse(line: [u8]) -> Record? {
     fail Malformed { reason: "the line has a control character" }
   }
 
-  var words = Words { rest: text }
-  if words.peek().is_empty() { return none }
+  // Until a record has begun, any # starts a comment.
+  var words = Words { rest: text.trim_start() }
+  if words.rest.is_empty() or words.rest.starts_with("#") { return none }
   record = words.record()
   if not words.peek().is_empty() { fail words.expected("the end of the record") }
   record
@@ -197,7 +198,9 @@ fn Words.source(edit self) -> Text { @name("the name of a reel or a roll") }
 
 fn Words.name(edit self, wanted: Str) -> Text {
   word = @peek()
-  if word is "" | "," | "+" | "into" or word.equals_no_case_ascii("waste") {
+  if word is "" | "," | "+" | "into"
+      or word.starts_with("#")
+      or word.equals_no_case_ascii("waste") {
     fail @expected(wanted)
   }
 
@@ -248,13 +251,18 @@ fn Words.accept(edit self, word: Str) -> Bool {
   true
 }
 
-// The next word or punctuation mark, or "" at the end. A # only begins a comment at the start of a
-// word, or else `scrap A#2` would scrap A.
+// The next word or punctuation mark, or "" at the end of the record.
 fn Words.peek(self) -> Str {
   text = @rest.trim_start()
-  if text.is_empty() or text.starts_with("#") { return "" }
+  if text.is_empty() or starts_comment(text) { return "" }
   if punctuation.has(text[0]) { return text[..1] }
   text[..text.find_in(word_ends) else text.size]
+}
+
+// In a record, a # only starts a comment at the start of a word, and with no digit after it. Or
+// else `scrap A#2` or `scrap A #2` would scrap A.
+fn starts_comment(text: Str) -> Bool {
+  text.starts_with("#") and text.get(1) is not some('0'..='9')
 }
 
 fn Words.skip(edit self) { @rest = @rest.trim_start()[@peek().size..] }
