@@ -567,3 +567,50 @@ test "#2 may begin a comment line, or be in a comment, a note or a name" with sc
     expect run_command("", input: input) == CommandResult { stdout }
   })
 }
+
+test "a trace's heading has no comma before the note, and none in place of one" with scenarios {
+  input = """
+    reel R length 100m width 1000mm
+    reel Q length 50m width 1000mm
+    defect D on R along 1m..2m across 0mm..1mm, hole
+    found D on Q from outer end 3m..4m across reel,
+
+    """
+  stdout = """
+    Defect D on R, line 3: hole
+      now on  reel  along reel  across reel  from core  from outer end  across
+      reel R  R     1m..2m      0mm..1mm     1m..2m     98m..99m        0mm..1mm
+
+    Defect D on Q, line 4
+      now on  reel  along reel  across reel  from core  from outer end  across
+      reel Q  Q     46m..47m    0mm..1000mm  46m..47m   3m..4m          0mm..1000mm
+
+    """
+  with_tool(() => {
+    expect run_command("--trace D", input: input) == CommandResult { stdout }
+  })
+}
+
+test "a report's notes lose one comma from their start, and keep the others" with scenarios {
+  input = """
+    reel R length 100m width 1000mm
+    defect D on R along 1m..2m across 0mm..1mm,hole, deep,
+    rewind R into A
+    found F on A from core 3m..4m across reel , wrinkle
+    found G on A from core 5m..6m across 0mm..5mm,, odd
+
+    """
+  stdout = """
+    Roll A: 100m long, 1000mm wide, made on line 3
+      stretch  from core  reel  along reel  across reel  direction
+      1        0m..100m   R     0m..100m    0mm..1000mm  reversed
+      defect  reel  from core  from outer end  across       extent  note
+      F       R     3m..4m     96m..97m        0mm..1000mm  whole   wrinkle
+      G       R     5m..6m     94m..95m        0mm..5mm     whole   , odd
+      D       R     98m..99m   1m..2m          0mm..1mm     whole   hole, deep,
+
+    """
+  with_tool(() => {
+    expect run_command("", input: input) == CommandResult { stdout }
+  })
+}
