@@ -274,3 +274,27 @@ test "any other word that begins with # starts a comment, which may hold #2" {
 test "a line whose first word begins with # and a digit is a comment" {
   expect parse("{each("", " ", "\t ")}#{each(0..10)}{each("", " scrap A", "0m #2")}") is none
 }
+
+fn note_of(line: Str) -> Text? {
+  match parse(line) {
+    some(:defect(defect)) => defect.note
+    some(:found(finding)) => finding.note
+    else => none
+  }
+}
+
+test "a short note reads as it was written, whether a blank or a comma sets it off" {
+  record = each(records_with_notes)
+  var notes: List<Text> = [""]
+  for _ in 0..4 {
+    notes = notes.flat_map(note => ["", ",", " ", "+", "#2", "é"].map(next => note + next))
+  }
+
+  for note in Set.of(notes) {
+    for comma in [",", ", ", " ,", " \t,\t "] {
+      expect note_of("{record}{comma}{note}") == note.trim()
+    }
+
+    if not note.trim().starts_with(",") { expect note_of("{record} {note}") == note.trim() }
+  }
+}
