@@ -60,6 +60,8 @@ There's one record on each line, in the order that things happened.
 - A note is the rest of its line, and needs no quotes. It can't hold a range, so log each area as its
   own defect. The record is rejected if its note has two dots directly followed by a digit, even after
   a `#`. A place that's written any other way, such as `500mm-600mm`, is only a note, and isn't traced.
+- One comma at the start of a note is dropped, with the spaces and tabs around it, so
+  `across 0mm..1mm, hole` has the note `hole`. If nothing remains, there's no note. Other commas stay.
 - The last line needs no line ending, so the program can't tell when a log was cut off. If it was,
   `scrap A 20mm` may be read as `scrap A 20m`.
 

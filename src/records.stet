@@ -114,9 +114,9 @@ fn Words.end(edit self) -> End {
   :outer_end
 }
 
-// A note keeps any #, as in "mark from felt #2".
+// One comma may set a note off from its record. A note keeps any #, as in "mark from felt #2".
 fn Words.note(edit self) -> Text {
-  note = @rest.trim().replace("\t", " ")
+  note = @rest.trim().trim_prefix(",").trim_start().replace("\t", " ")
   if has_range(note) {
     fail Malformed { reason: "a note can't hold a range (log each area as its own defect)" }
   }
