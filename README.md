@@ -64,6 +64,9 @@ There's one record on each line, in the order that things happened.
   `across 0mm..1mm, hole` has the note `hole`. If nothing remains, there's no note. Other commas stay.
 - The last line needs no line ending, so the program can't tell when a log was cut off. If it was,
   `scrap A 20mm` may be read as `scrap A 20m`.
+- A `scrap` of a length that's entered twice takes paper twice.
+- A `found` that's entered after its roll was cut down may mark other paper, so it belongs at the line
+  where it was measured.
 
 ## The report
 
@@ -89,6 +92,8 @@ row. Each roll, or what's left on a reel, ends with a count of those that it hol
 there are any:
 
       2 specks under 5mm not listed
+
+Specks that touch are measured separately, so a streak that's logged as a row of specks is only counted.
 
 The waste table keeps its rows, and neither names specks nor counts them. Traces and rejections don't
 change. The size is a distance above zero, written as in the log. With any other value, the log isn't
@@ -161,8 +166,10 @@ and every square micrometre of paper.
 Only tested:
 
 - Opening the log, splitting it into lines, following them all as one history, and parsing each one,
-  including its names and distances, and refusing a note that holds a range.
-- Reading the arguments, including what distance `--min-size` is read as, and which sizes are refused.
+  including its names and distances, where a comment or a note begins, and refusing a note that holds
+  a range.
+- Reading the arguments, including what distance `--min-size` is read as, which sizes are refused,
+  and refusing an option that's given twice.
 - Which exit code is given for rejected records, an unreadable log, other wrong arguments or lost output.
 - Putting a reason and its line into words, and the pointer from an unknown roll to the rejected line
   that would have made it.

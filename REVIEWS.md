@@ -1,5 +1,8 @@
 # Reviews
 
+The owner has settled all ten questions below. `#2` no longer starts a comment in a record (3), and a
+second `--trace` is refused (5). The rest stay as they are, and README.md or NOTES.md gives each limit.
+
 ## 2027-01-06, at 47322a7
 
 **No bug was found.**
