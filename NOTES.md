@@ -22,7 +22,8 @@ None.
    `across reel` the paper beside it. No other paper is marked.
 10. A trace shows every bit of a defect exactly once, and agrees with the full report.
 11. A log that was accepted before `found` and `--trace` were added gives the same report, except that
-    a note loses one comma from its start, and a record that rule 16 covers is rejected.
+    a note loses one comma from its start, and a record whose comment began with `#` and a digit is
+    rejected.
 12. Without `--min-size`, nothing is left out. A valid size changes no trace and no rejection.
 13. With `--min-size`, only specks are left out: defects that measure less than that size both along
     and across. The other rows say what they say in the full report, in the same order.
