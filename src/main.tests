@@ -1,5 +1,6 @@
 // These tests run the real main on a simulated machine.
 import server/scenarios { CommandResult, run_command }
+import ./helpers { mill_from_bytes }
 
 const shift_log: Str = embed "../examples/shift.log"
 const shift_report: Str = embed "../examples/shift.txt"
@@ -54,9 +55,7 @@ test "a damaged log gives a report or a rejection, and never a crash" (
   at = Int(position) % log.size
   if new_byte is some(byte) { log[at] = byte } else { _ = log.remove(at) }
 
-  var tracer = Tracer.new()
-  for line in log.split('\n') { tracer.add_line(line) }
-  mill = tracer.finish() catch rejected {
+  mill = mill_from_bytes(log) catch rejected {
     expect not rejected.problems.is_empty()
     return
   }

@@ -1,9 +1,9 @@
 // Compares whole reports and traces with those of a slow model, which shares no code with the
 // program. It divides the paper into cells, keeps every one, and moves them a row at a time as a
 // winder would.
+import ./helpers { mill_from }
 import ./lengths { Extent }
 import ./report
-import ./tracer { Tracer }
 import ./whereabouts
 
 type Small = Int where 0 <= it <= 7
@@ -438,9 +438,7 @@ fn Model.trace_row(self, roll: Roll, seen: Sighting) -> Text {
 
 // The program's report or trace without its layout, or else the lines that it rejects.
 fn outcome(log: [Text], traced: Str? = none, min_size: Extent? = none) -> List<Text> {
-  var tracer = Tracer.new()
-  for line in log { tracer.add_line(line) }
-  mill = tracer.finish() catch rejected {
+  mill = mill_from(log) catch rejected {
     return rejected.problems.map(problem => "rejected {problem.line}")
   }
 

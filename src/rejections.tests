@@ -1,6 +1,6 @@
 // Compares each rejection's whole text with that of a model, which keeps what every accepted line
 // did and searches that history for the line to cite. It shares no code with the program.
-import ./tracer { Tracer }
+import ./helpers { problems }
 
 // With so few names, records often clash.
 type Name = a | b | c | d
@@ -191,10 +191,10 @@ test "every rejected record is listed, with the reason and the lines that its hi
   // Few logs have a splice between two reels by chance, and a defect on it too.
   feeds: Feeds = [Feed { source: :a, length: 2 }, Feed { source: :b, length: 2 }]
   if each(false, true) { opening.push(:wind(feeds, :c)) }
-  var history = History {}, tracer = Tracer.new(), expected = List<Text>()
+  var history = History {}, log = List<Text>(), expected = List<Text>()
   for at, step in opening + steps {
     line = at + 1
-    tracer.add_line(written(step))
+    log.push(written(step))
     var next = copy history
     next.take_step(step, line) catch refusal {
       expected.push("{line}: {refusal.reason}")
@@ -205,5 +205,5 @@ test "every rejected record is listed, with the reason and the lines that its hi
     history = next
   }
 
-  expect tracer.problems.map(problem => "{problem.line}: {problem.reason}") == expected
+  expect problems(log) == expected
 }

@@ -1,10 +1,6 @@
-import ./tracer { Tracer }
+import ./helpers { mill_from }
 
-fn report_of(lines: [Str], min_size: Extent? = none) -> Text {
-  var tracer = Tracer.new()
-  for line in lines { tracer.add_line(line) }
-  write(tracer.finish(), min_size)
-}
+fn report_of(lines: [Str], min_size: Extent? = none) -> Text { write(mill_from(lines), min_size) }
 
 test "an empty log has no rolls" { expect report_of([]) == "No finished rolls\n" }
 

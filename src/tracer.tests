@@ -1,21 +1,8 @@
 import tasks
-
-fn follow(lines: [Str]) -> Mill {
-  var tracer = Tracer.new()
-  for line in lines { tracer.add_line(line) }
-  tracer.finish()
-}
-
-fn problems(lines: [Str]) -> List<Text> {
-  _ = follow(lines) catch rejected {
-    return rejected.problems.map(problem => "{problem.line}: {problem.reason}")
-  }
-
-  []
-}
+import ./helpers { mill_from, problems }
 
 test "blank lines and comments are counted" {
-  mill = follow(["# Monday", "", "reel R length 5m width 1m", "rewind R into A"])
+  mill = mill_from(["# Monday", "", "reel R length 5m width 1m", "rewind R into A"])
   expect mill.pieces.map(piece => piece.made_on) == [3, 4]
 }
 
@@ -63,9 +50,7 @@ test "a reason cites the line where that thing happened" {
 // stretches.
 fn stretches_in_little_memory(log: [Text]) -> Int {
   tasks.isolated(limits: tasks.Limits { memory: 4 << 20 }, () => {
-    var tracer = Tracer.new()
-    for line in log { tracer.add_line(line) }
-    mill = tracer.finish()
+    mill = mill_from(log)
     mill.pieces[mill.pieces.size - 1].winding.stretches.size
   })
 }

@@ -1,10 +1,6 @@
-import ./tracer { Tracer }
+import ./helpers { mill_from }
 
-fn trace_of(name: Str, lines: [Str]) -> Text? {
-  var tracer = Tracer.new()
-  for line in lines { tracer.add_line(line) }
-  write(tracer.finish(), name)
-}
+fn trace_of(name: Str, lines: [Str]) -> Text? { write(mill_from(lines), name) }
 
 test "rows are in the report's order: rolls, then reels, then waste" {
   expect trace_of("D", [
