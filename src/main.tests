@@ -5,26 +5,39 @@ import ./helpers { mill_from_bytes }
 const shift_log: Str = embed "../examples/shift.log"
 const shift_report: Str = embed "../examples/shift.txt"
 
-fn with_tool(scene: fn()) {
-  scenarios.run(main, autostart: false, files: [("shift.log", shift_log)], scene)
-}
+with scenarios
 
-test "the log comes from a file or from standard input" with scenarios {
-  with_tool(() => {
-    expect run_command("shift.log") == CommandResult { stdout: shift_report }
-    expect run_command("", input: shift_log) == CommandResult { stdout: shift_report }
-    expect run_command("-", input: shift_log) == CommandResult { stdout: shift_report }
+// Runs the command on a new machine, whose only file is shift.log.
+fn reeltrace(arguments: Str, input: Str = "") -> CommandResult {
+  var outcome: CommandResult? = none
+  scenarios.run(main, autostart: false, files: [("shift.log", shift_log)], () => {
+    outcome = run_command(arguments, input)
   })
+
+  outcome else panic("the scene always runs")
 }
 
-test "a log that was saved on Windows reads the same" with scenarios {
+fn rejection_of_one(problem: Str) -> CommandResult {
+  stderr = "{problem}\nreeltrace: 1 record rejected, so no report was written\n"
+  CommandResult { exit_code: 1, stderr }
+}
+
+fn given_twice(option: Str) -> CommandResult {
+  CommandResult { exit_code: 2, stderr: "reeltrace: {option} was given twice (see --help)\n" }
+}
+
+test "the log comes from a file or from standard input" {
+  expect reeltrace("shift.log") == CommandResult { stdout: shift_report }
+  expect reeltrace("", input: shift_log) == CommandResult { stdout: shift_report }
+  expect reeltrace("-", input: shift_log) == CommandResult { stdout: shift_report }
+}
+
+test "a log that was saved on Windows reads the same" {
   input = "\u{feff}" + shift_log.trim_end().replace("\n", "\r\n")
-  with_tool(() => {
-    expect run_command("", input: input) == CommandResult { stdout: shift_report }
-  })
+  expect reeltrace("", input) == CommandResult { stdout: shift_report }
 }
 
-test "rejected records are listed in place of the report" with scenarios {
+test "rejected records are listed in place of the report" {
   input = shift_log + "cut R1 5m into F\ndefect D3 on R3 along 0m..1m across 0mm..1mm\n"
   stderr = """
     line 14: material used twice: R1 was used up on line 9
@@ -32,19 +45,15 @@ test "rejected records are listed in place of the report" with scenarios {
     reeltrace: 2 records rejected, so no report was written
 
     """
-  with_tool(() => {
-    expect run_command("", input: input) == CommandResult { exit_code: 1, stderr }
-  })
+  expect reeltrace("", input) == CommandResult { exit_code: 1, stderr }
 }
 
-test "a missing file or a wrong argument exits with 2" with scenarios {
-  with_tool(() => {
-    expect run_command("x")
-      == CommandResult { exit_code: 2, stderr: "reeltrace: \"x\": no such file or folder\n" }
-    expect run_command("shift.log shift.log").exit_code == 2
-    expect run_command("shift.log --trace").exit_code == 2
-    expect run_command("--help").stdout.starts_with("usage: reeltrace [options] [FILE]")
-  })
+test "a missing file or a wrong argument exits with 2" {
+  expect reeltrace("x")
+    == CommandResult { exit_code: 2, stderr: "reeltrace: \"x\": no such file or folder\n" }
+  expect reeltrace("shift.log shift.log").exit_code == 2
+  expect reeltrace("shift.log --trace").exit_code == 2
+  expect reeltrace("--help").stdout.starts_with("usage: reeltrace [options] [FILE]")
 }
 
 test "a damaged log gives a report or a rejection, and never a crash" (
@@ -63,12 +72,7 @@ test "a damaged log gives a report or a rejection, and never a crash" (
   expect report.write(mill).starts_with("Roll ")
 }
 
-fn rejection_of_one(problem: Str) -> CommandResult {
-  stderr = "{problem}\nreeltrace: 1 record rejected, so no report was written\n"
-  CommandResult { exit_code: 1, stderr }
-}
-
-test "a defect's second place isn't passed over as a note" with scenarios {
+test "a defect's second place isn't passed over as a note" {
   after_area = each(", 500mm..600mm", " felt #2 mark (also at 500..600mm)")
   input = """
     reel R length 100m width 1000mm
@@ -76,13 +80,11 @@ test "a defect's second place isn't passed over as a note" with scenarios {
     slit R into A 400mm, B rest
 
     """
-  with_tool(() => {
-    expect run_command("", input: input)
-      == rejection_of_one("line 2: a note can't hold a range (log each area as its own defect)")
-  })
+  expect reeltrace("", input)
+    == rejection_of_one("line 2: a note can't hold a range (log each area as its own defect)")
 }
 
-test "what only comes close to a range or to waste is accepted" with scenarios {
+test "what only comes close to a range or to waste is accepted" {
   input = """
     reel R length 100m width 1000mm
     defect D on R along 1m..2m across 0mm..1mm fades out... 3mm deep, felt #2
@@ -103,23 +105,19 @@ test "what only comes close to a range or to waste is accepted" with scenarios {
       E       R     98m..99m   1m..2m          100mm..200mm  whole   like 700mm-800mm
 
     """
-  with_tool(() => {
-    expect run_command("", input: input) == CommandResult { stdout }
-  })
+  expect reeltrace("", input) == CommandResult { stdout }
 }
 
-test "trim isn't reported as a finished roll for having a capital letter" with scenarios {
+test "trim isn't reported as a finished roll for having a capital letter" {
   (record, problem) = each(
     ("slit R into Waste 100mm, B rest", "a new roll's name or 'waste', but found 'Waste'"),
     ("cut R 10m into WASTE", "a name for the new roll, but found 'WASTE'"),
   )
-  with_tool(() => {
-    expect run_command("", input: "reel R length 100m width 1000mm\n{record}\n")
-      == rejection_of_one("line 2: expected {problem}")
-  })
+  expect reeltrace("", "reel R length 100m width 1000mm\n{record}\n")
+    == rejection_of_one("line 2: expected {problem}")
 }
 
-test "a third rejected record is listed too" with scenarios {
+test "a third rejected record is listed too" {
   stderr = """
     line 1: unknown reel or roll A
     line 2: unknown reel or roll B
@@ -127,13 +125,10 @@ test "a third rejected record is listed too" with scenarios {
     reeltrace: 3 records rejected, so no report was written
 
     """
-  with_tool(() => {
-    expect run_command("", input: "scrap A\nscrap B\nscrap C\n")
-      == CommandResult { exit_code: 1, stderr }
-  })
+  expect reeltrace("", "scrap A\nscrap B\nscrap C\n") == CommandResult { exit_code: 1, stderr }
 }
 
-test "a found defect follows its paper through a later rewind" with scenarios {
+test "a found defect follows its paper through a later rewind" {
   input = """
     reel R1 length 100m width 1000mm
     slit R1 60m into waste 100mm, A 400mm, B rest
@@ -164,12 +159,10 @@ test "a found defect follows its paper through a later rewind" with scenarios {
       3     R1    40m..50m    500mm..1000mm
 
     """
-  with_tool(() => {
-    expect run_command("", input: input) == CommandResult { stdout }
-  })
+  expect reeltrace("", input) == CommandResult { stdout }
 }
 
-test "a defect that's found across a splice is a part on each side of it" with scenarios {
+test "a defect that's found across a splice is a part on each side of it" {
   input = """
     reel R1 length 100m width 1000mm
     reel R2 length 50m width 1000mm
@@ -192,25 +185,21 @@ test "a defect that's found across a splice is a part on each side of it" with s
       5     R1    0m..100m    400mm..1000mm  F1 (part)
 
     """
-  with_tool(() => {
-    expect run_command("", input: input) == CommandResult { stdout }
-  })
+  expect reeltrace("", input) == CommandResult { stdout }
 }
 
-test "a defect can't be found on a roll that's used up" with scenarios {
+test "a defect can't be found on a roll that's used up" {
   input = """
     reel R1 length 100m width 1000mm
     rewind R1 into A
     rewind A into B
     found F1 on A from core 1m..2m across 0mm..5mm
     """
-  with_tool(() => {
-    expect run_command("", input: input)
-      == rejection_of_one("line 4: A was used up on line 3, so log the defect before that line")
-  })
+  expect reeltrace("", input)
+    == rejection_of_one("line 4: A was used up on line 3, so log the defect before that line")
 }
 
-test "a defect across the reel may touch a splice, but not cross it" with scenarios {
+test "a defect across the reel may touch a splice, but not cross it" {
   input = """
     reel R1 length 100m width 1000mm
     cut R1 30m into A
@@ -219,13 +208,11 @@ test "a defect across the reel may touch a splice, but not cross it" with scenar
     found F1 on C from core 29m..30m across reel
     found F2 on C from core 29m..31m across reel
     """
-  with_tool(() => {
-    expect run_command("", input: input)
-      == rejection_of_one("line 6: a defect across the reel can't cross a splice")
-  })
+  expect reeltrace("", input)
+    == rejection_of_one("line 6: a defect across the reel can't cross a splice")
 }
 
-test "a trace shows a defect across the reel on the paper that lay beside it" with scenarios {
+test "a trace shows a defect across the reel on the paper that lay beside it" {
   input = """
     reel R1 length 100m width 1000mm
     slit R1 60m into waste 100mm, A 400mm, B rest
@@ -242,12 +229,10 @@ test "a trace shows a defect across the reel on the paper that lay beside it" wi
       waste, line 2  R1    43m..45m    0mm..100mm
 
     """
-  with_tool(() => {
-    expect run_command("--trace F2", input: input) == CommandResult { stdout }
-  })
+  expect reeltrace("--trace F2", input) == CommandResult { stdout }
 }
 
-test "a trace has a section for each defect of that name" with scenarios {
+test "a trace has a section for each defect of that name" {
   input = """
     reel R1 length 100m width 1000mm
     reel R2 length 50m width 1000mm
@@ -269,12 +254,10 @@ test "a trace has a section for each defect of that name" with scenarios {
       roll A  R2    48m..50m    300mm..500mm  100m..102m  48m..50m        300mm..500mm
 
     """
-  with_tool(() => {
-    expect run_command("--trace D1", input: input) == CommandResult { stdout }
-  })
+  expect reeltrace("--trace D1", input) == CommandResult { stdout }
 }
 
-test "a found defect's name cites its earliest clash, even under --trace" with scenarios {
+test "a found defect's name cites its earliest clash, even under --trace" {
   input = """
     reel R1 length 100m width 1000mm
     reel R2 length 50m width 1000mm
@@ -283,35 +266,28 @@ test "a found defect's name cites its earliest clash, even under --trace" with s
     splice R1 + R2 into A
     found F1 on A from core 99m..102m across 300mm..500mm
     """
-  with_tool(() => {
-    expect run_command("--trace F1", input: input)
-      == rejection_of_one("line 6: this reel's defect F1 was already logged on line 3")
-  })
+  expect reeltrace("--trace F1", input)
+    == rejection_of_one("line 6: this reel's defect F1 was already logged on line 3")
 }
 
-test "tracing a name that no defect has exits with 2" with scenarios {
+test "tracing a name that no defect has exits with 2" {
   input = """
     reel R1 length 100m width 1000mm
     found F1 on R1 from outer end 0m..1m across 0mm..5mm
     """
-  with_tool(() => {
-    expect run_command("--trace F9", input: input)
-      == CommandResult { exit_code: 2, stderr: "reeltrace: no defect is named F9\n" }
-  })
+  expect reeltrace("--trace F9", input)
+    == CommandResult { exit_code: 2, stderr: "reeltrace: no defect is named F9\n" }
 }
 
-test "any name that a defect can have is traced, or else given back as it is" with scenarios {
+test "any name that a defect can have is traced, or else given back as it is" {
   name = each("D#1", "-x", "é=1", "reel")
   input = "reel R length 5m width 1m\nfound {name} on R from core 1m..2m across reel\n"
-  with_tool(() => {
-    expect run_command("--trace={name}", input: input).stdout.lines().first()
-      == "Defect {name} on R, line 2"
-    expect run_command("shift.log --trace={name}")
-      == CommandResult { exit_code: 2, stderr: "reeltrace: no defect is named {name}\n" }
-  })
+  expect reeltrace("--trace={name}", input).stdout.lines().first() == "Defect {name} on R, line 2"
+  expect reeltrace("shift.log --trace={name}")
+    == CommandResult { exit_code: 2, stderr: "reeltrace: no defect is named {name}\n" }
 }
 
-test "a speck is under the size both along and across" with scenarios {
+test "a speck is under the size both along and across" {
   input = """
     reel R1 length 100m width 1000mm
     defect CAMERA-0001 on R1 along 10m..10.004999m across 100mm..104.999mm pinhole
@@ -333,12 +309,10 @@ test "a speck is under the size both along and across" with scenarios {
       2 specks under 5mm not listed
 
     """
-  with_tool(() => {
-    expect run_command("--min-size 5mm", input: input) == CommandResult { stdout }
-  })
+  expect reeltrace("--min-size 5mm", input) == CommandResult { stdout }
 }
 
-test "each section counts its own specks, and gives the size in mm" with scenarios {
+test "each section counts its own specks, and gives the size in mm" {
   input = """
     reel R1 length 100m width 1000mm
     defect D1 on R1 along 90m..90.002m across 10mm..12mm pinhole
@@ -366,12 +340,10 @@ test "each section counts its own specks, and gives the size in mm" with scenari
       1 speck under 2.5mm not listed
 
     """
-  with_tool(() => {
-    expect run_command("--min-size 0.0025m", input: input) == CommandResult { stdout }
-  })
+  expect reeltrace("--min-size 0.0025m", input) == CommandResult { stdout }
 }
 
-test "the waste table keeps its rows, and neither names nor counts specks" with scenarios {
+test "the waste table keeps its rows, and neither names nor counts specks" {
   input = """
     reel R1 length 100m width 1000mm
     defect D1 on R1 along 10m..10.002m across 10mm..12mm
@@ -393,12 +365,10 @@ test "the waste table keeps its rows, and neither names nor counts specks" with 
       6     R1    0m..10m     100mm..1000mm
 
     """
-  with_tool(() => {
-    expect run_command("--min-size 5mm", input: input) == CommandResult { stdout }
-  })
+  expect reeltrace("--min-size 5mm", input) == CommandResult { stdout }
 }
 
-test "specks are counted whichever record logged them, even if they share a name" with scenarios {
+test "specks are counted whichever record logged them, even if they share a name" {
   input = """
     reel R1 length 100m width 1000mm
     reel R2 length 50m width 1000mm
@@ -419,12 +389,10 @@ test "specks are counted whichever record logged them, even if they share a name
       3 specks under 5mm not listed
 
     """
-  with_tool(() => {
-    expect run_command("--min-size 5mm", input: input) == CommandResult { stdout }
-  })
+  expect reeltrace("--min-size 5mm", input) == CommandResult { stdout }
 }
 
-test "a speck is traced like any other defect" with scenarios {
+test "a speck is traced like any other defect" {
   input = """
     reel R1 length 100m width 1000mm
     defect D1 on R1 along 10m..10.002m across 10mm..12mm pinhole
@@ -437,49 +405,37 @@ test "a speck is traced like any other defect" with scenarios {
       roll A  R1    10m..10.002m  10mm..12mm   89.998m..90m  10m..10.002m    10mm..12mm
 
     """
-  with_tool(() => {
-    expect run_command("--min-size 5mm --trace D1", input: input) == CommandResult { stdout }
-  })
+  expect reeltrace("--min-size 5mm --trace D1", input) == CommandResult { stdout }
 }
 
-test "a speck's record is rejected like any other" with scenarios {
+test "a speck's record is rejected like any other" {
   input = """
     reel R1 length 100m width 1000mm
     defect D1 on R1 along 10m..10.002m across 10mm..12mm
     defect D1 on R1 along 20m..20.002m across 10mm..12mm
 
     """
-  with_tool(() => {
-    expect run_command("--min-size 5mm", input: input)
-      == rejection_of_one("line 3: this reel's defect D1 was already logged on line 2")
-  })
+  expect reeltrace("--min-size 5mm", input)
+    == rejection_of_one("line 3: this reel's defect D1 was already logged on line 2")
 }
 
-test "a size that isn't a distance above zero is refused before the log is read" with scenarios {
+test "a size that isn't a distance above zero is refused before the log is read" {
   stderr = "reeltrace: --min-size needs a distance above zero, such as 5mm\n"
   refusal = CommandResult { exit_code: 2, stderr }
-  with_tool(() => {
-    expect run_command("--min-size 5", input: "reel R1 length 100m width 1000mm\n") == refusal
-    expect run_command("--min-size 0mm", input: "scrap A\n") == refusal
-    expect run_command("--min-size= missing.log") == refusal
-    expect run_command("--min-size 0m --trace D1 shift.log") == refusal
-    for size in ["-5mm", "-x", "5cm", "5MM", ".5mm", "1mm..2mm", "5.0001mm", "9223372036855m"] {
-      expect run_command("--min-size {size} shift.log") == refusal
-    }
-  })
+  expect reeltrace("--min-size 5", "reel R1 length 100m width 1000mm\n") == refusal
+  expect reeltrace("--min-size 0mm", "scrap A\n") == refusal
+  expect reeltrace("--min-size= missing.log") == refusal
+  expect reeltrace("--min-size 0m --trace D1 shift.log") == refusal
+  for size in ["-5mm", "-x", "5cm", "5MM", ".5mm", "1mm..2mm", "5.0001mm", "9223372036855m"] {
+    expect reeltrace("--min-size {size} shift.log") == refusal
+  }
 }
 
-test "the help lists --min-size" with scenarios {
-  with_tool(() => {
-    expect run_command("--help").stdout.contains("\n  --min-size SIZE ")
-  })
+test "the help lists --min-size" {
+  expect reeltrace("--help").stdout.contains("\n  --min-size SIZE ")
 }
 
-fn given_twice(option: Str) -> CommandResult {
-  CommandResult { exit_code: 2, stderr: "reeltrace: {option} was given twice (see --help)\n" }
-}
-
-test "a second trace is refused, and doesn't replace the first" with scenarios {
+test "a second trace is refused, and doesn't replace the first" {
   input = """
     reel R length 100m width 1000mm
     defect P on R along 1m..2m across 0mm..1mm
@@ -487,56 +443,46 @@ test "a second trace is refused, and doesn't replace the first" with scenarios {
     slit R into A 400mm, B rest
 
     """
-  with_tool(() => {
-    expect run_command("--trace P --trace X", input: input) == given_twice("--trace")
-  })
+  expect reeltrace("--trace P --trace X", input) == given_twice("--trace")
 }
 
-test "a second size is refused before the log is read" with scenarios {
-  with_tool(() => {
-    expect run_command("--min-size=5mm --trace P --min-size 5mm", input: "scrap A\n")
-      == given_twice("--min-size")
-  })
+test "a second size is refused before the log is read" {
+  expect reeltrace("--min-size=5mm --trace P --min-size 5mm", "scrap A\n")
+    == given_twice("--min-size")
 }
 
-test "a repeated option is refused however it's written, and whatever its values" with scenarios {
+test "a repeated option is refused however it's written, and whatever its values" {
   (option, values) = each(("--trace", ["D1", "D2", "D9"]), ("--min-size", ["5mm", "1m", "-x"]))
   uses = values.flat_map(value => [" ", "="].map(joint => "{option}{joint}{value}"))
   between = each("", "shift.log", "missing.log")
-  with_tool(() => {
-    for first in uses {
-      for second in uses {
-        expect run_command("{first} {between} {second}") == given_twice(option)
-      }
+  for first in uses {
+    for second in uses {
+      expect reeltrace("{first} {between} {second}") == given_twice(option)
     }
-  })
+  }
 }
 
-test "a stray space before #2 doesn't scrap a whole roll" with scenarios {
+test "a stray space before #2 doesn't scrap a whole roll" {
   input = """
     reel R length 100m width 1000mm
     slit R into A 400mm, A#2 rest
     scrap A #2 20m
 
     """
-  with_tool(() => {
-    expect run_command("", input: input)
-      == rejection_of_one("line 3: expected a length above zero, such as 1200.5m, but found '#2'")
-  })
+  expect reeltrace("", input)
+    == rejection_of_one("line 3: expected a length above zero, such as 1200.5m, but found '#2'")
 }
 
-test "#2 neither ends a record nor names a roll" with scenarios {
+test "#2 neither ends a record nor names a roll" {
   (record, wanted) = each(
     ("rewind R into A #2", "the end of the record"),
     ("rewind R into #2", "a name for the new roll"),
   )
-  with_tool(() => {
-    expect run_command("", input: "reel R length 100m width 1000mm\n{record}\n")
-      == rejection_of_one("line 2: expected {wanted}, but found '#2'")
-  })
+  expect reeltrace("", "reel R length 100m width 1000mm\n{record}\n")
+    == rejection_of_one("line 2: expected {wanted}, but found '#2'")
 }
 
-test "#2 may begin a comment line, or be in a comment, a note or a name" with scenarios {
+test "#2 may begin a comment line, or be in a comment, a note or a name" {
   input = """
     reel R length 100m width 1000mm
       #2 winder, night shift
@@ -562,12 +508,10 @@ test "#2 may begin a comment line, or be in a comment, a note or a name" with sc
       5     R     0m..20m     400mm..1000mm
 
     """
-  with_tool(() => {
-    expect run_command("", input: input) == CommandResult { stdout }
-  })
+  expect reeltrace("", input) == CommandResult { stdout }
 }
 
-test "a trace's heading has no comma before the note, and none in place of one" with scenarios {
+test "a trace's heading has no comma before the note, and none in place of one" {
   input = """
     reel R length 100m width 1000mm
     reel Q length 50m width 1000mm
@@ -585,12 +529,10 @@ test "a trace's heading has no comma before the note, and none in place of one" 
       reel Q  Q     46m..47m    0mm..1000mm  46m..47m   3m..4m          0mm..1000mm
 
     """
-  with_tool(() => {
-    expect run_command("--trace D", input: input) == CommandResult { stdout }
-  })
+  expect reeltrace("--trace D", input) == CommandResult { stdout }
 }
 
-test "a report's notes lose one comma from their start, and keep the others" with scenarios {
+test "a report's notes lose one comma from their start, and keep the others" {
   input = """
     reel R length 100m width 1000mm
     defect D on R along 1m..2m across 0mm..1mm,hole, deep,
@@ -609,7 +551,5 @@ test "a report's notes lose one comma from their start, and keep the others" wit
       D       R     98m..99m   1m..2m          0mm..1mm     whole   hole, deep,
 
     """
-  with_tool(() => {
-    expect run_command("", input: input) == CommandResult { stdout }
-  })
+  expect reeltrace("", input) == CommandResult { stdout }
 }
