@@ -1,0 +1,34 @@
+// Where the log comes from, and the forms that its bytes may take.
+import server/scenarios { CommandResult }
+import ../helpers { mill_from_bytes }
+import ../main { reeltrace, shift_log, shift_report }
+import ../report
+
+with scenarios
+
+test "the log comes from a file or from standard input" {
+  expect reeltrace("shift.log") == CommandResult { stdout: shift_report }
+  expect reeltrace("", input: shift_log) == CommandResult { stdout: shift_report }
+  expect reeltrace("-", input: shift_log) == CommandResult { stdout: shift_report }
+}
+
+test "a log that was saved on Windows reads the same" {
+  input = "\u{feff}" + shift_log.trim_end().replace("\n", "\r\n")
+  expect reeltrace("", input) == CommandResult { stdout: shift_report }
+}
+
+test "a damaged log gives a report or a rejection, and never a crash" (
+  position: u16,
+  new_byte: u8?,
+) {
+  var log = copy shift_log.bytes
+  at = Int(position) % log.size
+  if new_byte is some(byte) { log[at] = byte } else { _ = log.remove(at) }
+
+  mill = mill_from_bytes(log) catch rejected {
+    expect not rejected.problems.is_empty()
+    return
+  }
+
+  expect report.write(mill).starts_with("Roll ")
+}
