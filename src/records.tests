@@ -10,9 +10,7 @@ fn reason(line: [u8]) -> Text {
   "accepted"
 }
 
-test "blank lines and comments hold no record" {
-  expect parse(each("", " \t", "# reel R", "  #")) is none
-}
+// Each kind of record
 
 test "a reel" {
   expect parse("reel R#1\tlength 12m  width 60mm # the night shift")
@@ -41,15 +39,6 @@ test "a finding from either end may be across the reel" {
   along = Span { start: metre, end: 2 * metre }
   expect parse("found F on A from {words} 1m..2m across reel wrinkle")
     == :found(Finding { name: "F", source: "A", from, along, across: none, note: "wrinkle" })
-}
-
-test "a malformed finding says what was expected" {
-  expect reason("found F on A along 1m..2m") == "expected 'from', but found 'along'"
-  expect reason("found F on A from 1m..2m") == "expected 'core' or 'outer end', but found '1m..2m'"
-  expect reason("found F on A from outer 1m..2m") == "expected 'end', but found '1m..2m'"
-  expect reason("found F on A from core 1m..2m") == "expected 'across', but the record ends"
-  expect reason("found F on A from outer end 2m..1m across 0m..1m")
-    == "expected a range that ends above its start, but found '2m..1m'"
 }
 
 test "each operation is a run of the winder" {
@@ -83,6 +72,36 @@ test "a malformed record says what was expected" {
     == "expected 'rest' or a width above zero, such as 2400mm, but found ','"
 }
 
+test "a malformed finding says what was expected" {
+  expect reason("found F on A along 1m..2m") == "expected 'from', but found 'along'"
+  expect reason("found F on A from 1m..2m") == "expected 'core' or 'outer end', but found '1m..2m'"
+  expect reason("found F on A from outer 1m..2m") == "expected 'end', but found '1m..2m'"
+  expect reason("found F on A from core 1m..2m") == "expected 'across', but the record ends"
+  expect reason("found F on A from outer end 2m..1m across 0m..1m")
+    == "expected a range that ends above its start, but found '2m..1m'"
+}
+
+// Distances
+
+// Each place in a record that holds a distance, marked by a ?.
+const places_for_distances = [
+  "reel R length ? width 1m",
+  "reel R length 1m width ?",
+  "defect D on R along ?..1m across 0m..1m",
+  "defect D on R along 0m..? across 0m..1m",
+  "defect D on R along 0m..1m across ?..1m",
+  "defect D on R along 0m..1m across 0m..?",
+  "found F on R from core ?..1m across 0m..1m",
+  "found F on R from outer end 0m..? across 0m..1m",
+  "found F on R from core 0m..1m across ?..1m",
+  "found F on R from core 0m..1m across 0m..?",
+  "cut R ? into A",
+  "splice R + S ? into A",
+  "slit R ? into A rest",
+  "slit R into A rest, B ?",
+  "scrap R ?",
+]
+
 test "a defect needs a size in both directions" {
   expect reason("defect D on R along 2m across 0m..1m")
     == "expected a range such as 10m..12.5m or 400mm..450mm, but found '2m'"
@@ -90,6 +109,63 @@ test "a defect needs a size in both directions" {
   expect reason("defect D on R along 0m..1m across {range}")
     == "expected a range that ends above its start, but found '{range}'"
 }
+
+test "a distance that's too fine or too large is rejected for that" {
+  expect reason("cut R 1200.3000000000002m into A")
+    == "1200.3000000000002m is finer than a micrometre"
+  expect reason("scrap R 9223372036855m") == "9223372036855m is over 9223372036854.775807m"
+}
+
+test "wherever a distance can't be held exactly, the reason says why" (number: u32) {
+  record = each(places_for_distances)
+  (unit, places) = each(("m", 6), ("mm", 3))
+  fine = "{number}.{Int(number).zero_pad(places)}1{unit}"
+  expect reason(record.replace("?", fine)) == "{fine} is finer than a micrometre"
+
+  large = "{Int.max_value() / 10.pow(places) + 1 + Int(number)}.50000000{unit}"
+  expect reason(record.replace("?", large)) == "{large} is over 9223372036854.775807m"
+}
+
+// Names
+
+// Each place in a record that holds a name, marked by a ?.
+const places_for_names = [
+  "reel ? length 1m width 1m",
+  "defect ? on R along 0m..1m across 0m..1m",
+  "defect D on ? along 0m..1m across 0m..1m",
+  "found ? on R from core 0m..1m across 0m..1m",
+  "found F on ? from outer end 0m..1m across 0m..1m",
+  "rewind ? into A",
+  "rewind R into ?",
+  "cut ? 1m into A",
+  "cut R 1m into ?",
+  "splice R + ? into A",
+  "splice R + S into ?",
+  "slit ? into A rest",
+  "slit R into A 1m, ? rest",
+  "scrap ?",
+]
+
+test "a name can be in any script, and a note or a comment can hold invisible characters" {
+  name = each("Rulle-Å1", "e\u{301}", "卷一", "لفة", "रोल")
+  expect reason(each(places_for_names).replace("?", name) + " # 5\u{a0}mm\u{200c}") == "accepted"
+}
+
+test "no name is waste, however it's capitalised, but a longer one can hold that word" {
+  word = "{each("w", "W")}{each("a", "A")}{each("s", "S")}{each("t", "T")}{each("e", "E")}"
+  for record in places_for_names {
+    expect reason(record.replace("?", "{word}1")) == "accepted"
+    expect reason(record.replace("?", "a{word}")) == "accepted"
+
+    // A lane can be waste. Anywhere else, the reason is the same as for `into`.
+    if word == "waste" and record.ends_with("? rest") { continue }
+    expect reason(record.replace("?", word))
+      == reason(record.replace("?", "into")).replace("found 'into'", "found '{word}'")
+    expect parse(record.replace("?", word)) fails Malformed { .. }
+  }
+}
+
+// Characters that can't be seen or printed
 
 test "text that couldn't be printed safely is refused" {
   expect reason([0xff]) == "the line isn't UTF-8"
@@ -111,24 +187,6 @@ test "a reason shows the character that spoiled a word" {
       + "'<invisible U+FEFF>scrap'"
 }
 
-// Each place in a record that holds a name, marked by a ?.
-const places_for_names = [
-  "reel ? length 1m width 1m",
-  "defect ? on R along 0m..1m across 0m..1m",
-  "defect D on ? along 0m..1m across 0m..1m",
-  "found ? on R from core 0m..1m across 0m..1m",
-  "found F on ? from outer end 0m..1m across 0m..1m",
-  "rewind ? into A",
-  "rewind R into ?",
-  "cut ? 1m into A",
-  "cut R 1m into ?",
-  "splice R + ? into A",
-  "splice R + S into ?",
-  "slit ? into A rest",
-  "slit R into A 1m, ? rest",
-  "scrap ?",
-]
-
 test "no name can hold any character that Unicode lists as blank or invisible" {
   record = each(places_for_names)
   property = each("White_Space", "Default_Ignorable_Code_Point")
@@ -141,66 +199,43 @@ test "no name can hold any character that Unicode lists as blank or invisible" {
   }
 }
 
-test "a name can be in any script, and a note or a comment can hold invisible characters" {
-  name = each("Rulle-Å1", "e\u{301}", "卷一", "لفة", "रोल")
-  expect reason(each(places_for_names).replace("?", name) + " # 5\u{a0}mm\u{200c}") == "accepted"
-}
-
-test "a distance that's too fine or too large is rejected for that" {
-  expect reason("cut R 1200.3000000000002m into A")
-    == "1200.3000000000002m is finer than a micrometre"
-  expect reason("scrap R 9223372036855m") == "9223372036855m is over 9223372036854.775807m"
-}
-
-// Each place in a record that holds a distance, marked by a ?.
-const places_for_distances = [
-  "reel R length ? width 1m",
-  "reel R length 1m width ?",
-  "defect D on R along ?..1m across 0m..1m",
-  "defect D on R along 0m..? across 0m..1m",
-  "defect D on R along 0m..1m across ?..1m",
-  "defect D on R along 0m..1m across 0m..?",
-  "found F on R from core ?..1m across 0m..1m",
-  "found F on R from outer end 0m..? across 0m..1m",
-  "found F on R from core 0m..1m across ?..1m",
-  "found F on R from core 0m..1m across 0m..?",
-  "cut R ? into A",
-  "splice R + S ? into A",
-  "slit R ? into A rest",
-  "slit R into A rest, B ?",
-  "scrap R ?",
-]
-
-test "wherever a distance can't be held exactly, the reason says why" (number: u32) {
-  record = each(places_for_distances)
-  (unit, places) = each(("m", 6), ("mm", 3))
-  fine = "{number}.{Int(number).zero_pad(places)}1{unit}"
-  expect reason(record.replace("?", fine)) == "{fine} is finer than a micrometre"
-
-  large = "{Int.max_value() / 10.pow(places) + 1 + Int(number)}.50000000{unit}"
-  expect reason(record.replace("?", large)) == "{large} is over 9223372036854.775807m"
-}
+// Notes
 
 const defect_with_no_note = "defect D on R along 1m..2m across 0mm..1mm"
 const finding_with_no_note = "found F on A from core 1m..2m across 0mm..1mm"
 const across_the_reel = "found F on A from outer end 1m..2m across reel"
 const range_in_note = "a note can't hold a range (log each area as its own defect)"
 
+const records_with_notes = [defect_with_no_note, finding_with_no_note, across_the_reel]
+
+fn note_of(line: Str) -> Text? {
+  match parse(line) {
+    some(:defect(defect)) => defect.note
+    some(:found(finding)) => finding.note
+    else => none
+  }
+}
+
+// Every note that's made of at most this many of the fragments, in any order and with repeats.
+fn short_notes(fragments: [Str], max_count: Int) -> Set<Text> {
+  var notes: List<Text> = [""]
+  for _ in 0..max_count {
+    notes = notes.flat_map(note => [note] + fragments.map(next => note + next))
+  }
+
+  Set.of(notes)
+}
+
 test "a range after a defect's area is refused, whatever is around it" (from: u16, to: u16) {
   before = each(" ", ",", ", ", "+", "\t", " and along ", " # ", " felt #2 (", " fades... é ")
   unit = each("m", "mm", ".5m", "")
   after = each("", ")", " or so..", " # checked")
-  record = each(defect_with_no_note, finding_with_no_note, across_the_reel)
+  record = each(records_with_notes)
   expect reason("{record}{before}{from}{unit}..{to}{unit}{after}") == range_in_note
 }
 
 test "a short note is kept as it is, unless it has two dots and then a digit" {
-  var notes: List<Text> = [""]
-  for _ in 0..5 {
-    notes = notes.flat_map(note => ["", ".", "0", "9", " ", "#", "é"].map(next => note + next))
-  }
-
-  for note in Set.of(notes) {
+  for note in short_notes([".", "0", "9", " ", "#", "é"], 5) {
     line = "{defect_with_no_note} {note}"
     if note.contains("..0") or note.contains("..9") {
       expect reason(line) == range_in_note
@@ -210,19 +245,18 @@ test "a short note is kept as it is, unless it has two dots and then a digit" {
   }
 }
 
-test "no name is waste, however it's capitalised, but a longer one can hold that word" {
-  word = "{each("w", "W")}{each("a", "A")}{each("s", "S")}{each("t", "T")}{each("e", "E")}"
-  for record in places_for_names {
-    expect reason(record.replace("?", "{word}1")) == "accepted"
-    expect reason(record.replace("?", "a{word}")) == "accepted"
+test "a short note reads as it was written, whether a blank or a comma sets it off" {
+  record = each(records_with_notes)
+  for note in short_notes([",", " ", "+", "#2", "é"], 4) {
+    for comma in [",", ", ", " ,", " \t,\t "] {
+      expect note_of("{record}{comma}{note}") == note.trim()
+    }
 
-    // A lane can be waste. Anywhere else, the reason is the same as for `into`.
-    if word == "waste" and record.ends_with("? rest") { continue }
-    expect reason(record.replace("?", word))
-      == reason(record.replace("?", "into")).replace("found 'into'", "found '{word}'")
-    expect parse(record.replace("?", word)) fails Malformed { .. }
+    if not note.trim().starts_with(",") { expect note_of("{record} {note}") == note.trim() }
   }
 }
+
+// Comments
 
 // Each form of record that can end in a comment, with a space between every two words or marks.
 const records_without_notes = [
@@ -235,8 +269,6 @@ const records_without_notes = [
   "scrap R 1m",
 ]
 
-const records_with_notes = [defect_with_no_note, finding_with_no_note, across_the_reel]
-
 // The record with a ? before each word but the first, and in place of each of those.
 fn places_inside(record: Str) -> List<Text> {
   words = record.words().list()
@@ -248,6 +280,14 @@ fn places_inside(record: Str) -> List<Text> {
   }
 
   places
+}
+
+test "blank lines and comments hold no record" {
+  expect parse(each("", " \t", "# reel R", "  #")) is none
+}
+
+test "a line whose first word begins with # and a digit is a comment" {
+  expect parse("{each("", " ", "\t ")}#{each(0..10)}{each("", " scrap A", "0m #2")}") is none
 }
 
 test "anywhere in a record, a word that begins with # and a digit is refused as a wrong word" {
@@ -269,32 +309,4 @@ test "any other word that begins with # starts a comment, which may hold #2" {
   record = each(records_without_notes)
   comment = each("#", "# 2", "#\t2", "##2", "#B 20m", "#-2", "#/", "#:", "#,2", "#２", "#on #2")
   expect parse("{record} {comment}") == parse(record)
-}
-
-test "a line whose first word begins with # and a digit is a comment" {
-  expect parse("{each("", " ", "\t ")}#{each(0..10)}{each("", " scrap A", "0m #2")}") is none
-}
-
-fn note_of(line: Str) -> Text? {
-  match parse(line) {
-    some(:defect(defect)) => defect.note
-    some(:found(finding)) => finding.note
-    else => none
-  }
-}
-
-test "a short note reads as it was written, whether a blank or a comma sets it off" {
-  record = each(records_with_notes)
-  var notes: List<Text> = [""]
-  for _ in 0..4 {
-    notes = notes.flat_map(note => ["", ",", " ", "+", "#2", "é"].map(next => note + next))
-  }
-
-  for note in Set.of(notes) {
-    for comma in [",", ", ", " ,", " \t,\t "] {
-      expect note_of("{record}{comma}{note}") == note.trim()
-    }
-
-    if not note.trim().starts_with(",") { expect note_of("{record} {note}") == note.trim() }
-  }
 }
