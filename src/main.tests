@@ -4,10 +4,14 @@ import server/scenarios { CommandResult, run_command }
 pub const shift_log: Str = embed "../examples/shift.log"
 pub const shift_report: Str = embed "../examples/shift.txt"
 
-// Runs the command on a new machine, whose only file is shift.log.
-pub fn reeltrace(arguments: Str, input: Str = "") -> CommandResult {
+// Runs the command on a new machine, which has just one file.
+pub fn reeltrace(
+  arguments: Str,
+  input: Str = "",
+  file: (Str, [u8]) = ("shift.log", shift_log),
+) -> CommandResult {
   var outcome: CommandResult? = none
-  scenarios.run(main, autostart: false, files: [("shift.log", shift_log)], () => {
+  scenarios.run(main, autostart: false, files: [file], () => {
     outcome = run_command(arguments, input)
   })
 

@@ -58,3 +58,9 @@ test "a repeated option is refused however it's written, and whatever its values
     }
   }
 }
+
+test "an option isn't taken for a forgotten name to trace" {
+  stderr = "reeltrace: --trace needs a value after it, and a value that starts with a dash has to "
+    + "be joined to it (see --help)\n"
+  expect reeltrace("--trace --min-size=5mm shift.log") == CommandResult { exit_code: 2, stderr }
+}

@@ -32,3 +32,23 @@ test "a damaged log gives a report or a rejection, and never a crash" (
 
   expect report.write(mill).starts_with("Roll ")
 }
+
+test "a file whose paper is all scrapped gives a report of just the waste" {
+  log = """
+    reel R length 100m width 1000mm
+    scrap R 30m
+    scrap R
+    defect D on R along 69m..71m across 0mm..5mm
+
+    """
+  stdout = """
+    No finished rolls
+
+    Waste
+      line  reel  along reel  across reel  defects
+      2     R     70m..100m   0mm..1000mm  D (part)
+      3     R     0m..70m     0mm..1000mm  D (part)
+
+    """
+  expect reeltrace("night.log", file: ("night.log", log)) == CommandResult { stdout }
+}

@@ -82,3 +82,18 @@ test "a trace's heading has no comma before the note, and none in place of one" 
     """
   expect reeltrace("--trace D", input) == CommandResult { stdout }
 }
+
+test "a tab inside a note becomes a space" {
+  input = "\u{feff}reel R length 100m width 1000mm\r\n"
+    + "defect D on R along 1m..2m across 0mm..5mm edge\tcrack\r\n"
+    + "rewind R into A"
+  stdout = """
+    Roll A: 100m long, 1000mm wide, made on line 3
+      stretch  from core  reel  along reel  across reel  direction
+      1        0m..100m   R     0m..100m    0mm..1000mm  reversed
+      defect  reel  from core  from outer end  across    extent  note
+      D       R     98m..99m   1m..2m          0mm..5mm  whole   edge crack
+
+    """
+  expect reeltrace("", input) == CommandResult { stdout }
+}

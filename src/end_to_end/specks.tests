@@ -135,3 +135,34 @@ test "a speck's record is rejected like any other" {
   expect reeltrace("--min-size 5mm", input)
     == rejection_of_one("line 3: this reel's defect D1 was already logged on line 2")
 }
+
+test "a speck on a splice is counted once, and a sliver of a larger defect is listed" {
+  input = """
+    reel R length 100m width 1000mm
+    reel S length 50m width 1000mm
+    defect BIG on R along 95m..95.002m across 390mm..401mm slime
+    defect DOT on R along 89.999m..90.001m across 10mm..12mm
+    slit R 10m + S + R into A 400mm, B rest
+
+    """
+  stdout = """
+    Roll A: 150m long, 400mm wide, made on line 5
+      stretch  from core  reel  along reel  across reel  direction
+      1        0m..10m    R     90m..100m   0mm..400mm   reversed
+      2        10m..60m   S     0m..50m     0mm..400mm   reversed
+      3        60m..150m  R     0m..90m     0mm..400mm   reversed
+      defect  reel  from core   from outer end  across        extent  note
+      BIG     R     4.998m..5m  145m..145.002m  390mm..400mm  part    slime
+      1 speck under 5mm not listed
+
+    Roll B: 150m long, 600mm wide, made on line 5
+      stretch  from core  reel  along reel  across reel    direction
+      1        0m..10m    R     90m..100m   400mm..1000mm  reversed
+      2        10m..60m   S     0m..50m     400mm..1000mm  reversed
+      3        60m..150m  R     0m..90m     400mm..1000mm  reversed
+      defect  reel  from core   from outer end  across    extent  note
+      BIG     R     4.998m..5m  145m..145.002m  0mm..1mm  part    slime
+
+    """
+  expect reeltrace("--min-size 5mm", input) == CommandResult { stdout }
+}

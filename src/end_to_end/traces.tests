@@ -65,3 +65,25 @@ test "any name that a defect can have is traced, or else given back as it is" {
   expect reeltrace("shift.log --trace={name}")
     == CommandResult { exit_code: 2, stderr: "reeltrace: no defect is named {name}\n" }
 }
+
+test "a name that looks like a negative number is traced" {
+  input = """
+    reel R length 100m width 1000mm
+    defect -1 on R along 60m..70m across 300mm..400mm
+    slit R 40m into A 400mm, B rest
+
+    """
+  stdout = """
+    Defect -1 on R, line 2
+      now on  reel  along reel  across reel   from core  from outer end  across
+      roll A  R     60m..70m    300mm..400mm  30m..40m   0m..10m         300mm..400mm
+
+    """
+  expect reeltrace("--trace=-1 -", input) == CommandResult { stdout }
+}
+
+test "an unknown name is neither quoted, escaped nor cut short" {
+  name: Text = each("two words", "a\ttab", "D".repeat(2000))
+  expect reeltrace("--trace '{name}' shift.log")
+    == CommandResult { exit_code: 2, stderr: "reeltrace: no defect is named {name}\n" }
+}
