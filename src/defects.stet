@@ -9,51 +9,63 @@ import ./windings { Spot, Stretch, Winding, copies, origin, total_length }
 // A rectangle on a reel or a roll.
 pub data Area { along: Span, across: Span }
 
-// A defect that was found across a splice is kept as one of these for each stretch that it was on.
+// A whole defect, as its record gave it. Its paper is in one or more patches on the reels.
 pub data Defect {
   name: Text,
-  area: Area,
-  full_length: Extent,  // The length that its record gave, which takes in all of those stretches.
+  line: Int,
+  source: Size,  // The reel or roll that its record named, as an index into `Mill.pieces`.
+  length: Extent,
+  width: Extent,
   note: Text,
-  found_on: Text? = none,  // The reel or roll that its record named, if that was a `found`.
+}
+
+// A rectangle of a defect's paper, on its reel. A defect has just one, unless it was found across a
+// splice. Then it has one for each stretch that it was on.
+pub data Patch {
+  defect: Size,  // An index into `Mill.defects`.
+  area: Area,
 }
 
 // A reel as the paper machine made it.
-pub data Reel { name: Text, area: Area, defects: List<Defect> = [] }
+pub data Reel { name: Text, area: Area, patches: List<Patch> = [] }
 
-// A reel whose defects can be looked up by where they lie along it.
-pub type IndexedReel { pub readonly name: Str, pub readonly defects: [Defect], along: SpanIndex }
-  claim @along.spans == @defects.map(defect => defect.area.along)
+// Some or all of one reel's patches, which can be looked up by where they lie along it.
+pub type PatchIndex { pub readonly patches: [Patch], along: SpanIndex }
+  claim @along.spans == @patches.map(patch => patch.area.along)
 
-pub fn IndexedReel.new(reel: Reel) -> IndexedReel {
-  claim result.name == reel.name and result.defects == reel.defects
+pub fn PatchIndex.new(patches: [Patch]) -> PatchIndex {
+  claim result.patches == patches
 
-  along = SpanIndex(reel.defects.map(defect => defect.area.along))
-  IndexedReel { name: reel.name, defects: reel.defects, along }
+  PatchIndex { patches, along: SpanIndex(patches.map(patch => patch.area.along)) }
 }
 
-// The part of a defect that one stretch holds, with its `area` in the roll's coordinates. `defect`
-// is an index into the reel's defects.
-pub data Mark { reel: Size, defect: Size, area: Area, on_reel: Area }
+// The part of a defect that one stretch holds, with its `area` in the roll's coordinates.
+pub data Mark {
+  defect: Size,  // An index into `Mill.defects`.
+  reel: Size,
+  area: Area,
+  on_reel: Area,
+  patch: ProofOnly<Size>,  // Its patch's place among those that were searched, for the claims.
+}
 
 pub spec fn Area.covers(self, along: Int, across: Int) -> Bool {
   @along.start <= along < @along.end and @across.start <= across < @across.end
 }
 
-// The claims ask, of every place on a roll and every defect, whether the one shows the other.
-pub spec data Probe { along: Int, across: Int, reel: Int, defect: Int }
+// The claims ask, of every place on a roll and every patch, whether the one shows the other.
+pub spec data Probe { along: Int, across: Int, reel: Int, patch: Int }
 
 spec fn times_marked(marks: [Mark], probe: Probe) -> Int {
   marks.count(
     mark => mark.reel == probe.reel
-      and mark.defect == probe.defect
+      and mark.patch == probe.patch
       and mark.area.covers(probe.along, probe.across)
   )
 }
 
 // Here the probe is a place on the reel.
 pub spec fn Mark.traces(self, probe: Probe) -> Bool {
-  @reel == probe.reel and @defect == probe.defect and @on_reel.covers(probe.along, probe.across)
+  @reel == probe.reel and @patch == probe.patch and @on_reel.covers(probe.along, probe.across)
 }
 
 spec fn times_traced(marks: [Mark], probe: Probe) -> Int { marks.count(mark => mark.traces(probe)) }
@@ -73,20 +85,27 @@ pub spec fn Mark.is_true_of(self, stretches: [Stretch]) -> Bool {
     }
 }
 
-pub spec fn is_traceable(probe: Probe, reels: [IndexedReel]) -> Bool {
-  0 <= probe.reel < reels.size and is_in_defect(probe.spot(), reels[probe.reel].defects, probe)
+// Whether a mark is of the defect that its patch is.
+pub spec fn Mark.has_right_defect(self, reels: [PatchIndex]) -> Bool {
+  @reel < reels.size
+    and @patch < reels[@reel].patches.size
+    and reels[@reel].patches[@patch].defect == @defect
 }
 
-spec fn is_in_defect(spot: Spot, defects: [Defect], probe: Probe) -> Bool {
+pub spec fn is_traceable(probe: Probe, reels: [PatchIndex]) -> Bool {
+  0 <= probe.reel < reels.size and is_in_patch(probe.spot(), reels[probe.reel].patches, probe)
+}
+
+pub spec fn is_in_patch(spot: Spot, patches: [Patch], probe: Probe) -> Bool {
   spot.reel == probe.reel
-    and 0 <= probe.defect < defects.size
-    and defects[probe.defect].area.covers(spot.along, spot.across)
+    and 0 <= probe.patch < patches.size
+    and patches[probe.patch].area.covers(spot.along, spot.across)
 }
 
-spec fn is_defective(stretches: [Stretch], reels: [IndexedReel], probe: Probe) -> Bool {
+spec fn is_defective(stretches: [Stretch], reels: [PatchIndex], probe: Probe) -> Bool {
   origin(stretches, probe.along, probe.across) is some(spot)
     and 0 <= spot.reel < reels.size
-    and is_in_defect(spot, reels[spot.reel].defects, probe)
+    and is_in_patch(spot, reels[spot.reel].patches, probe)
 }
 
 // Whether a stretch that begins this far from the core holds the probe's place.
@@ -141,55 +160,62 @@ fn place(part: Area, stretch: Stretch, start: Position) -> Area {
 }
 
 // The defects on one stretch, if it begins this far from the core, in the order they were logged.
-pub fn marks_on(stretch: Stretch, start: Position, reel: IndexedReel) -> List<Mark> {
+pub fn marks_on(stretch: Stretch, start: Position, reel: PatchIndex) -> List<Mark> {
   claim every probe: Probe {
     times_marked(result, probe) == Int(
       is_on(stretch, start, probe)
-        and is_in_defect(stretch.origin(probe.along - start, probe.across), reel.defects, probe)
+        and is_in_patch(stretch.origin(probe.along - start, probe.across), reel.patches, probe)
     )
   }
 
   claim every probe: Probe {
     times_traced(result, probe)
-      == Int(stretch.holds(probe.spot()) and is_in_defect(probe.spot(), reel.defects, probe))
+      == Int(stretch.holds(probe.spot()) and is_in_patch(probe.spot(), reel.patches, probe))
   }
 
   claim every mark in result { lies_on(mark, stretch, start) }
+  claim every mark in result { reel.patches.get(mark.patch)?.defect == mark.defect }
 
-  // What a stretch holds of a defect is in one mark, and is never divided between two.
-  claim every at in 1..result.size { result[at - 1].defect < result[at].defect }
+  // What a stretch holds of a patch is in one mark, and is never divided between two.
+  claim every at in 1..result.size { result[at - 1].patch < result[at].patch }
 
   var marks = List<Mark>()
   nearby = reel.along.overlapping(stretch.along)
   for at, index in nearby {
-    invariant every mark in marks { at > 0 and mark.defect <= nearby[at - 1] }
+    invariant every mark in marks { at > 0 and mark.patch <= nearby[at - 1] }
     invariant every probe: Probe {
       times_marked(marks, probe) == Int(
         is_on(stretch, start, probe)
-          and is_in_defect(stretch.origin(probe.along - start, probe.across), reel.defects, probe)
-          and times_listed(nearby[..at], probe.defect) > 0
+          and is_in_patch(stretch.origin(probe.along - start, probe.across), reel.patches, probe)
+          and times_listed(nearby[..at], probe.patch) > 0
       )
     }
 
     invariant every probe: Probe {
       times_traced(marks, probe) == Int(
         stretch.holds(probe.spot())
-          and is_in_defect(probe.spot(), reel.defects, probe)
-          and times_listed(nearby[..at], probe.defect) > 0
+          and is_in_patch(probe.spot(), reel.patches, probe)
+          and times_listed(nearby[..at], probe.patch) > 0
       )
     }
 
-    on_reel = part_on(reel.defects[index].area, stretch) else continue
-    area = place(on_reel, stretch, start)
-    marks.push(Mark { reel: stretch.reel, defect: index, area, on_reel })
+    patch = reel.patches[index]
+    on_reel = part_on(patch.area, stretch) else continue
+    marks.push(Mark {
+      defect: patch.defect,
+      reel: stretch.reel,
+      area: place(on_reel, stretch, start),
+      on_reel,
+      patch: proof_only(index),
+    })
   }
 
   marks
 }
 
 // The defects on a winding, from its core outward.
-pub fn locate(winding: Winding, reels: [IndexedReel]) -> List<Mark> {
-  // A defect is marked just once at each place whose paper came from it, and at no other place.
+pub fn locate(winding: Winding, reels: [PatchIndex]) -> List<Mark> {
+  // A patch is marked just once at each place whose paper came from it, and at no other place.
   claim every probe: Probe {
     times_marked(result, probe) == Int(
       0 <= probe.along
@@ -198,13 +224,14 @@ pub fn locate(winding: Winding, reels: [IndexedReel]) -> List<Mark> {
     )
   }
 
-  // Each spot of a defect that's here is given once on its reel too, by the mark that shows it.
+  // Each spot of a patch that's here is given once on its reel too, by the mark that shows it.
   claim every probe: Probe {
     times_traced(result, probe)
       == if is_traceable(probe, reels) { copies(winding.stretches, probe.spot()) } else { 0 }
   }
 
   claim every mark in result { mark.is_true_of(winding.stretches) }
+  claim every mark in result { mark.has_right_defect(reels) }
 
   var marks = List<Mark>(), start = 0
   for at, stretch in winding.stretches {
@@ -231,22 +258,24 @@ pub fn locate(winding: Winding, reels: [IndexedReel]) -> List<Mark> {
 }
 
 // A roll that holds any of a defect's paper is never passed as free of that defect.
-pub proof fn no_defect_is_hidden(winding: Winding, reels: [IndexedReel], spot: Spot, defect: Size) {
+pub proof fn no_defect_is_hidden(winding: Winding, reels: [PatchIndex], spot: Spot, patch: Size) {
   require copies(winding.stretches, spot) > 0
-  require 0 <= spot.reel < reels.size and defect < reels[spot.reel].defects.size
-  require reels[spot.reel].defects[defect].area.covers(spot.along, spot.across)
+  require 0 <= spot.reel < reels.size and patch < reels[spot.reel].patches.size
+  require reels[spot.reel].patches[patch].area.covers(spot.along, spot.across)
 
   claim if locate(winding, reels) returns marks {
-    any mark in marks { mark.reel == spot.reel and mark.defect == defect }
+    any mark in marks {
+      mark.reel == spot.reel and mark.defect == reels[spot.reel].patches[patch].defect
+    }
   }
 
-  probe = probe_for(winding.stretches, winding.width, spot, defect)
+  probe = probe_for(winding.stretches, winding.width, spot, patch)
   prove if locate(winding, reels) returns marks { times_marked(marks, probe) == 1 }
 }
 
 // Where a spot lies, if the stretches hold it.
-pub spec fn probe_for(stretches: [Stretch], width: Int, spot: Spot, defect: Int) -> Probe {
-  claim result.reel == spot.reel and result.defect == defect
+pub spec fn probe_for(stretches: [Stretch], width: Int, spot: Spot, patch: Int) -> Probe {
+  claim result.reel == spot.reel and result.patch == patch
   claim if copies(stretches, spot) > 0
       and every stretch in stretches { stretch.across.size() == width } {
     0 <= result.along < total_length(stretches)
@@ -254,9 +283,9 @@ pub spec fn probe_for(stretches: [Stretch], width: Int, spot: Spot, defect: Int)
       and origin(stretches, result.along, result.across) == spot
   }
 
-  outer = stretches.last() else return Probe { along: 0, across: 0, reel: spot.reel, defect }
+  outer = stretches.last() else return Probe { along: 0, across: 0, reel: spot.reel, patch }
   inner = stretches[..stretches.size - 1]
-  if not outer.holds(spot) { return probe_for(inner, width, spot, defect) }
+  if not outer.holds(spot) { return probe_for(inner, width, spot, patch) }
   offset = if outer.is_reversed {
     outer.along.end - 1 - spot.along
   } else {
@@ -267,10 +296,10 @@ pub spec fn probe_for(stretches: [Stretch], width: Int, spot: Spot, defect: Int)
     along: total_length(inner) + offset,
     across: spot.across - outer.across.start,
     reel: spot.reel,
-    defect,
+    patch,
   }
 }
 
 pub fn Mark.is_whole(self, defect: Defect) -> Bool {
-  @area.along.size() == defect.full_length and @area.across.size() == defect.area.across.size()
+  @area.along.size() == defect.length and @area.across.size() == defect.width
 }

@@ -7,14 +7,8 @@ fn area(along: (Position, Position), across: (Position, Position)) -> Area {
 
 // One reel, 100 long and 10 wide, with these defects.
 fn reel_with(areas: [Area]) -> List<Reel> {
-  defects = areas.map(each_area => Defect {
-    name: "D",
-    area: each_area,
-    full_length: each_area.along.size(),
-    note: "",
-  })
-
-  [Reel { name: "R", area: area((0, 100), (0, 10)), defects }]
+  patches = List.filled_by(areas.size, at => Patch { defect: at, area: areas[at] })
+  [Reel { name: "R", area: area((0, 100), (0, 10)), patches }]
 }
 
 fn cut(edit source: Winding, length: Int) -> Winding {
@@ -24,7 +18,7 @@ fn cut(edit source: Winding, length: Int) -> Winding {
 }
 
 fn marks_of(winding: Winding, reels: [Reel]) -> List<Mark> {
-  locate(winding, reels.map(reel => IndexedReel(reel)))
+  locate(winding, reels.map(reel => PatchIndex(reel.patches)))
 }
 
 fn areas_on(winding: Winding, reels: [Reel]) -> List<Area> {
@@ -53,9 +47,10 @@ test "a defect that straddles a cut and a slit is on all four pieces" {
 }
 
 test "a defect that only touches a cut stays on its own side, whole" {
+  defect = Defect { name: "D", line: 2, source: 0, length: 5, width: 4, note: "" }
   reels = reel_with([area((70, 75), (3, 7))])
   var reel = Winding.of_reel(0, 100, 10)
   roll = cut(edit reel, 30)
   expect marks_of(reel, reels).is_empty()
-  expect marks_of(roll, reels).map(mark => mark.is_whole(reels[0].defects[0])) == [true]
+  expect marks_of(roll, reels).map(mark => mark.is_whole(defect)) == [true]
 }

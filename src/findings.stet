@@ -10,36 +10,43 @@ fn Mill.add_finding(edit self, finding: Finding, line: Int) {
   claim if succeeds { (old self).gains_finding(finding, self) }
   claim if succeeds { (old self).dates_changes(line, self) }
 
-  parts = @paper_at(finding)
+  source = @piece_by_name.get(finding.source) else fail Rejection.unknown_source(finding.source)
+  parts = @paper_at(finding, source)
   proof reaches_its_parts(self, finding, parts)
   if @earliest_clash(parts, finding.name) is some(earlier) {
     fail Rejection.defect_repeated(finding.name, earlier)
   }
 
+  defect = @defects.size
+  @defects.push(Defect {
+    name: finding.name,
+    line,
+    source,
+    length: finding.along.size(),
+    width: parts[0].across.size(),
+    note: finding.note,
+  })
+
   for at, part in parts {
-    invariant @reels.size == (old @reels).size and keeps_defects(old @reels, @reels)
+    invariant @reels.size == (old @reels).size and keeps_patches(old @reels, @reels)
     invariant every spot: Spot {
-      times_named(@reels, finding.name, spot)
-        == times_named(old @reels, finding.name, spot) + copies(parts[..at], spot)
+      times_covered(@reels, defect, spot) == copies(parts[..at], spot)
     }
 
-    invariant are_parts_of(finding, old @reels, @reels)
-    invariant every key, logged_on in @defect_lines {
-      logged_on == ((old @defect_lines).get(key) else line)
-    }
+    invariant are_patches_of(defect, parts[0].across.size(), finding, old @reels, @reels)
+    invariant patches_are_named(@defect_by_name, @defects, @reels)
+    invariant names_have_patches(@defect_by_name, @defects, @reels)
 
-    @defect_lines[(part.reel, finding.name)] = line
-    @reels[part.reel].defects.push(Defect {
-      name: finding.name,
-      area: Area { along: part.along, across: part.across },
-      full_length: finding.along.size(),
-      note: finding.note,
-      found_on: finding.source,
-    })
+    @defect_by_name[(part.reel, finding.name)] = defect
+    area = Area { along: part.along, across: part.across }
+    @reels[part.reel].patches.push(Patch { defect, area })
   }
 }
 
-fn Mill.paper_at(self, finding: Finding) -> List<Stretch> {
+// The stretches that a finding marks, given the index of the piece that it names.
+fn Mill.paper_at(self, finding: Finding, index: Size) -> List<Stretch> {
+  proved require @piece_by_name.get(finding.source) == index
+
   claim never panics
   claim succeeds == (@winding_of(finding.source) is some(wound) and can_lie_on(finding, wound))
   claim if fails Rejection(why) { @bears_out_finding(why, finding) }
@@ -49,14 +56,13 @@ fn Mill.paper_at(self, finding: Finding) -> List<Stretch> {
   }
 
   claim if succeeds {
-    every part in result {
+    result.size > 0 and every part in result {
       part.reel < @reels.size
         and part.across.size() == (finding.across else @reels[part.reel].area.across).size()
     }
   }
 
   source = finding.source
-  index = @piece_by_name.get(source) else fail Rejection.unknown_source(source)
   piece = @pieces[index]
   winding = piece.winding
   if winding.length == 0 {
@@ -101,10 +107,12 @@ fn Mill.paper_at(self, finding: Finding) -> List<Stretch> {
 // The first line that gave this name to a defect on any of these stretches' reels.
 fn Mill.earliest_clash(self, parts: [Stretch], name: Str) -> Int? {
   claim match result {
-    none => every part in parts { not @defect_lines.has((part.reel, name)) }
-    some(first) => (any part in parts { @defect_lines.get((part.reel, name)) == first })
-      and every part in parts { first <= (@defect_lines.get((part.reel, name)) else first) }
+    none => every part in parts { not @defect_by_name.has((part.reel, name)) }
+    some(first) => (any part in parts { @line_that_logged(part.reel, name) == first })
+      and every part in parts { first <= (@line_that_logged(part.reel, name) else first) }
   }
 
-  parts.filter_map(part => @defect_lines.get((part.reel, name))).min()
+  parts
+    .filter_map(part => @defect_by_name.get((part.reel, name)).map(clash => @defects[clash].line))
+    .min()
 }

@@ -1,7 +1,7 @@
 // All the paper that the log has spoken of so far, and the rules for changing it.
 part finding_lemmas, findings, pulls, reasons, rewinds, rules
 
-import ./defects { Area, Defect, Reel, probe_for }
+import ./defects { Area, Defect, Patch, Reel, probe_for }
 import ./lengths { Extent, Span }
 import ./records { Feed, Finding, Lane, NewDefect, NewReel, Record, Run, Target }
 import ./rejections { Rejection }
@@ -26,8 +26,10 @@ fn Piece.new(take kind: Kind, line: Int, take winding: Winding) -> Piece {
 pub type Mill {
   pub readonly reels: List<Reel> = [],
   pub readonly pieces: List<Piece> = [],
+  pub readonly defects: List<Defect> = [],  // In the order of the log.
   piece_by_name: Map<Text, Size> = Map(),
-  defect_lines: Map<(Size, Text), Int> = Map(),
+  // A defect's name is taken on each of its reels.
+  defect_by_name: Map<(Size, Text), Size> = Map(),
 }
   // Every spot of every reel is in exactly one place, and there's no other paper.
   claim every spot: Spot {
@@ -43,13 +45,10 @@ pub type Mill {
       and its == number
   }
 
-  // The defects that can't be logged again are just those that were kept.
-  claim every reel: Size {
-    every name: Text {
-      @defect_lines.has((reel, name))
-        == (reel < @reels.size and any defect in @reels[reel].defects { defect.name == name })
-    }
-  }
+  // The names that are taken on a reel are just those of the defects that have a patch there, and
+  // each leads to its defect.
+  claim patches_are_named(@defect_by_name, @defects, @reels)
+  claim names_have_patches(@defect_by_name, @defects, @reels)
 
   // A reel's paper begins at its core and its front edge.
   claim every reel in @reels { reel.area.along.start == 0 and reel.area.across.start == 0 }
@@ -58,16 +57,19 @@ pub type Mill {
   claim every piece in @pieces { is_explained(piece) }
 
   // Once a defect has been accepted, nothing moves it, changes it or drops it.
-  claim every method { keeps_defects(old @reels, @reels) }
+  claim every method {
+    (old @defects).is_prefix_of(@defects) and keeps_patches(old @reels, @reels)
+  }
 
 pub fn Mill.new() -> Mill { Mill {} }
 
-pub spec fn Mill.is_logged_on(self, reel: Size, name: Str, line: Int) -> Bool {
-  @defect_lines.get((reel, name)) == line
-}
-
-pub fn Mill.line_of_defect(self, reel: Size, name: Str) -> Int {
-  @defect_lines.get((reel, name)) else panic("the reel has no defect of that name")
+// What the log calls a piece.
+pub fn Mill.name_in_log(self, piece: Piece) -> Str {
+  match piece.kind {
+    :reel(reel) => @reels[reel].name
+    :roll(name) => name
+    :waste => "waste"
+  }
 }
 
 pub fn Mill.apply(edit self, record: Record, line: Int) {
@@ -84,7 +86,7 @@ pub fn Mill.apply(edit self, record: Record, line: Int) {
 
   // An accepted run turns its paper once, keeps its feeds in order, and moves no other paper.
   claim if succeeds and record is :run(run) {
-    (old self).is_run_to(run, @pieces) and @reels == old @reels
+    (old self).is_run_to(run, @pieces) and @reels == old @reels and @defects == old @defects
   }
 
   // An accepted reel or defect is kept just as its record gave it, and nothing else changes.
@@ -129,8 +131,8 @@ fn Mill.add_reel(edit self, reel: NewReel, line: Int) {
 fn Mill.add_defect(edit self, defect: NewDefect, line: Int) {
   piece = @piece_by_name.get(defect.reel) else fail Rejection.unknown_reel(defect.reel)
   :reel(index) = @pieces[piece].kind else fail Rejection.not_a_reel(defect.reel)
-  if @defect_lines.get((index, defect.name)) is some(earlier) {
-    fail Rejection.defect_repeated(defect.name, earlier)
+  if @defect_by_name.get((index, defect.name)) is some(earlier) {
+    fail Rejection.defect_repeated(defect.name, @defects[earlier].line)
   }
 
   whole = @reels[index].area
@@ -138,11 +140,14 @@ fn Mill.add_defect(edit self, defect: NewDefect, line: Int) {
     fail Rejection.off_the_reel(defect.reel, whole)
   }
 
-  @defect_lines[(index, defect.name)] = line
-  @reels[index].defects.push(Defect {
+  @defect_by_name[(index, defect.name)] = @defects.size
+  @reels[index].patches.push(Patch { defect: @defects.size, area: defect.area })
+  @defects.push(Defect {
     name: defect.name,
-    area: defect.area,
-    full_length: defect.area.along.size(),
+    line,
+    source: piece,
+    length: defect.area.along.size(),
+    width: defect.area.across.size(),
     note: defect.note,
   })
 }

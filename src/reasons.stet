@@ -21,14 +21,19 @@ spec fn Mill.line_that_named(self, name: Str) -> Int? {
   @pieces.get(at)?.made_on
 }
 
+spec fn Mill.line_that_logged(self, reel: Size, name: Str) -> Int? {
+  at = @defect_by_name.get((reel, name)) else return none
+  @defects.get(at)?.line
+}
+
 spec fn Mill.bears_out_defect(self, rejection: Rejection, defect: NewDefect) -> Bool {
   match rejection {
     :unknown_reel(name) => name == defect.reel and not @knows(name)
     :not_a_reel(name) => name == defect.reel and @knows(name) and not @has_reel(name)
     :defect_repeated(name, cited) => name == defect.name and any number, reel in @reels {
       reel.name == defect.reel
-        and (any earlier in reel.defects { earlier.name == name })
-        and @defect_lines.get((number, name)) == cited
+        and @has_defect_on(reel, name)
+        and @line_that_logged(number, name) == cited
     }
     :off_the_reel(name, whole) => name == defect.reel
       and (defect.area.along.end > whole.along.end or defect.area.across.end > whole.across.end)
@@ -60,10 +65,10 @@ spec fn Mill.bears_out_finding(self, rejection: Rejection, finding: Finding) -> 
   :defect_repeated(name, cited) = rejection else return false
   name == finding.name
     and (any reel in 0..@reels.size {
-      @reaches(finding, winding, reel) and @defect_lines.get((reel, name)) == cited
+      @reaches(finding, winding, reel) and @line_that_logged(reel, name) == cited
     })
     and every reel in 0..@reels.size {
-      if @reaches(finding, winding, reel) and @defect_lines.get((reel, name)) is some(logged_on) {
+      if @reaches(finding, winding, reel) and @line_that_logged(reel, name) is some(logged_on) {
         cited <= logged_on
       }
     }

@@ -27,7 +27,10 @@ spec fn are_alike(one: Winding?, other: Winding?) -> Bool {
 fn rewind(edit mill: Mill, source: Str, target: Str) {
   proved require mill.has_paper(source) and not mill.piece_by_name.has(target)
 
-  claim succeeds and not mill.has_paper(source) and mill.reels == old mill.reels
+  claim succeeds
+    and not mill.has_paper(source)
+    and mill.reels == old mill.reels
+    and mill.defects == old mill.defects
   claim are_mirrored((old mill).winding_of(source), mill.winding_of(target))
   claim every name: Text {
     mill.piece_by_name.has(name) == (name == target or (old mill).piece_by_name.has(name))
@@ -44,7 +47,7 @@ pub fn two_rewinds_change_nothing(edit mill: Mill, source: Str, between: Str, ta
   proved require mill.has_paper(source) and between != target
   proved require not mill.piece_by_name.has(between) and not mill.piece_by_name.has(target)
 
-  claim succeeds and mill.reels == old mill.reels
+  claim succeeds and mill.reels == old mill.reels and mill.defects == old mill.defects
   claim are_alike((old mill).winding_of(source), mill.winding_of(target))
 
   rewind(edit mill, source, between)

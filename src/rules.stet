@@ -25,6 +25,38 @@ spec fn name_of(kind: Kind, reels: [Reel]) -> Text? {
   }
 }
 
+// Whether each patch is of a defect, and on its reel that defect's name leads to that defect.
+spec fn patches_are_named(
+  by_name: Map<(Size, Text), Size>,
+  defects: [Defect],
+  reels: [Reel],
+) -> Bool {
+  every number, reel in reels {
+    every patch in reel.patches {
+      patch.defect < defects.size
+        and by_name.get((number, defects[patch.defect].name)) == patch.defect
+    }
+  }
+}
+
+// Whether each name that's taken on a reel leads to a defect of that name, with a patch there.
+spec fn names_have_patches(
+  by_name: Map<(Size, Text), Size>,
+  defects: [Defect],
+  reels: [Reel],
+) -> Bool {
+  every reel: Size {
+    every name: Text {
+      if by_name.get((reel, name)) is some(at) {
+        at < defects.size
+          and defects[at].name == name
+          and reel < reels.size
+          and any patch in reels[reel].patches { patch.defect == at }
+      }
+    }
+  }
+}
+
 pub spec fn copies_in(pieces: [Piece], spot: Spot) -> Int {
   pieces.sum(piece => copies(piece.winding.stretches, spot))
 }
@@ -137,7 +169,8 @@ spec fn Mill.gains_reel(self, reel: NewReel, after: Mill) -> Bool {
     and made.name == reel.name
     and made.area.along == Span { start: 0, end: reel.length }
     and made.area.across == Span { start: 0, end: reel.width }
-    and made.defects.is_empty()
+    and made.patches.is_empty()
+    and after.defects == @defects
     and after.pieces == @pieces + [piece]
     and piece.kind is :reel(number)
     and number == @reels.size
@@ -153,16 +186,22 @@ spec fn Mill.gains_reel(self, reel: NewReel, after: Mill) -> Bool {
 
 // Whether `after` has the defect as it was logged, once, on the reel that has that name.
 spec fn Mill.gains_defect(self, defect: NewDefect, after: Mill) -> Bool {
-  full_length = defect.area.along.end - defect.area.along.start
-  kept = Defect { name: defect.name, area: defect.area, full_length, note: defect.note }
+  [.., kept] = after.defects else return false
+  patch = Patch { defect: @defects.size, area: defect.area }
   after.pieces == @pieces
+    and after.defects == @defects + [kept]
+    and kept.name == defect.name
+    and @piece_by_name.get(defect.reel) == kept.source
+    and kept.length == defect.area.along.end - defect.area.along.start
+    and kept.width == defect.area.across.end - defect.area.across.start
+    and kept.note == defect.note
     and after.reels.size == @reels.size
     and (any reel in @reels { reel.name == defect.reel })
     and every at, was in @reels {
       after.reels[at].name == was.name
         and after.reels[at].area == was.area
-        and after.reels[at].defects
-          == if was.name == defect.reel { was.defects + [kept] } else { was.defects }
+        and after.reels[at].patches
+          == if was.name == defect.reel { was.patches + [patch] } else { was.patches }
     }
 }
 
@@ -207,22 +246,27 @@ spec fn can_lie_on(finding: Finding, winding: Winding) -> Bool {
   fits(finding, winding) and not (finding.across is none and crosses_splice(finding, winding))
 }
 
-// How many defects of this name a spot is in.
-spec fn times_named(reels: [Reel], name: Str, spot: Spot) -> Int {
+// How many of this defect's patches a spot is in.
+spec fn times_covered(reels: [Reel], defect: Int, spot: Spot) -> Int {
   reel = reels.get(spot.reel) else return 0
-  reel.defects.count(defect => defect.name == name and defect.area.covers(spot.along, spot.across))
+  reel.patches.count(patch => patch.defect == defect and patch.area.covers(spot.along, spot.across))
 }
 
-// Whether each defect that the reels have gained is as the finding describes it.
-spec fn are_parts_of(finding: Finding, before: [Reel], after: [Reel]) -> Bool {
+// Whether each patch that the reels have gained is of this defect, and has this width, which is
+// the one that the finding gives it.
+spec fn are_patches_of(
+  defect: Int,
+  width: Int,
+  finding: Finding,
+  before: [Reel],
+  after: [Reel],
+) -> Bool {
   every number, reel in after {
-    every at, defect in reel.defects {
-      if at >= (before.get(number)?.defects.size else 0) {
-        defect.name == finding.name
-          and defect.note == finding.note
-          and defect.found_on == finding.source
-          and defect.full_length == finding.along.end - finding.along.start
-          and defect.area.across.size() == (finding.across else reel.area.across).size()
+    every at, patch in reel.patches {
+      if at >= (before.get(number)?.patches.size else 0) {
+        patch.defect == defect
+          and patch.area.across.size() == width
+          and width == (finding.across else reel.area.across).size()
       }
     }
   }
@@ -231,13 +275,18 @@ spec fn are_parts_of(finding: Finding, before: [Reel], after: [Reel]) -> Bool {
 // Whether all that's new in `after` is this defect, and it's on just the paper that was found.
 spec fn Mill.gains_finding(self, finding: Finding, after: Mill) -> Bool {
   winding = @winding_of(finding.source) else return false
+  [.., kept] = after.defects else return false
   after.pieces == @pieces
+    and after.defects == @defects + [kept]
+    and kept.name == finding.name
+    and @piece_by_name.get(finding.source) == kept.source
+    and kept.length == finding.along.end - finding.along.start
+    and kept.note == finding.note
     and after.reels.size == @reels.size
-    and keeps_defects(@reels, after.reels)
-    and are_parts_of(finding, @reels, after.reels)
+    and keeps_patches(@reels, after.reels)
+    and are_patches_of(@defects.size, kept.width, finding, @reels, after.reels)
     and every spot: Spot {
-      times_named(after.reels, finding.name, spot)
-        == times_named(@reels, finding.name, spot) + Int(@is_found(finding, winding, spot))
+      times_covered(after.reels, @defects.size, spot) == Int(@is_found(finding, winding, spot))
     }
 }
 
@@ -247,16 +296,16 @@ pub spec fn Mill.leads_to(self, record: Record, after: Mill) -> Bool {
     :reel(reel) => @gains_reel(reel, after)
     :defect(defect) => @gains_defect(defect, after)
     :found(finding) => @gains_finding(finding, after)
-    :run(run) => @is_run_to(run, after.pieces) and after.reels == @reels
+    :run(run) =>
+      @is_run_to(run, after.pieces) and after.reels == @reels and after.defects == @defects
   }
 }
 
 // Whether `after` has this line for each piece and defect that's new, and for each piece that has
 // lost paper. Every other line that it remembers has to be as it was.
 spec fn Mill.dates_changes(self, line: Int, after: Mill) -> Bool {
-  dates_pieces(@pieces, line, after.pieces) and every key, logged_on in after.defect_lines {
-    logged_on == (@defect_lines.get(key) else line)
-  }
+  dates_pieces(@pieces, line, after.pieces)
+    and every at, defect in after.defects { defect.line == (@defects.get(at)?.line else line) }
 }
 
 spec fn dates_pieces(before: [Piece], line: Int, after: [Piece]) -> Bool {
@@ -270,12 +319,12 @@ spec fn dates_pieces(before: [Piece], line: Int, after: [Piece]) -> Bool {
   }
 }
 
-// Whether every reel is still there, with every defect that it had, in the same place.
-spec fn keeps_defects(before: [Reel], after: [Reel]) -> Bool {
+// Whether every reel is still there, with every patch that it had, in the same place.
+spec fn keeps_patches(before: [Reel], after: [Reel]) -> Bool {
   before.size <= after.size and every at, was in before {
     after[at].name == was.name
       and after[at].area == was.area
-      and was.defects.is_prefix_of(after[at].defects)
+      and was.patches.is_prefix_of(after[at].patches)
   }
 }
 
@@ -283,17 +332,21 @@ spec fn Mill.has_reel(self, name: Str) -> Bool {
   any reel in @reels { reel.name == name }
 }
 
+spec fn Mill.has_defect_on(self, reel: Reel, name: Str) -> Bool {
+  any patch in reel.patches {
+    patch.defect < @defects.size and @defects[patch.defect].name == name
+  }
+}
+
 // Whether the record could really have happened next.
 spec fn Mill.allows(self, record: Record) -> Bool {
   match record {
     :reel(reel) => not @piece_by_name.has(reel.name)
-    :defect(defect) => any reel in @reels { reel.name == defect.reel and is_new_on(defect, reel) }
+    :defect(defect) => any reel in @reels { reel.name == defect.reel and @can_log_on(defect, reel) }
     :found(finding) => @winding_of(finding.source) is some(winding)
       and can_lie_on(finding, winding)
       and every number, reel in @reels {
-        if @reaches(finding, winding, number) {
-          every earlier in reel.defects { earlier.name != finding.name }
-        }
+        if @reaches(finding, winding, number) { not @has_defect_on(reel, finding.name) }
       }
     :run(run) => @can_splice(run.feeds, @fed_width(run))
       and fill(run.lanes, @fed_width(run))
@@ -301,10 +354,11 @@ spec fn Mill.allows(self, record: Record) -> Bool {
   }
 }
 
-spec fn is_new_on(defect: NewDefect, reel: Reel) -> Bool {
+// Whether the defect fits on the reel, and its name is new there.
+spec fn Mill.can_log_on(self, defect: NewDefect, reel: Reel) -> Bool {
   defect.area.along.end <= reel.area.along.end
     and defect.area.across.end <= reel.area.across.end
-    and every earlier in reel.defects { earlier.name != defect.name }
+    and not @has_defect_on(reel, defect.name)
 }
 
 spec fn Mill.can_splice(self, feeds: [Feed], width: Int) -> Bool {

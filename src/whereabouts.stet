@@ -1,5 +1,5 @@
 // Writes where each defect of one name is at the end of the log, for --trace.
-import ./defects { IndexedReel, Mark, Probe, Reel, is_traceable, locate }
+import ./defects { Mark, Patch, PatchIndex, Probe, is_in_patch, is_traceable, locate }
 import ./mill { Kind, Mill, copies_in, was_made }
 import ./report { indented_table }
 
@@ -16,39 +16,40 @@ spec fn is_there(seen: Sighting, mill: Mill) -> Bool {
 
 // Returns none if no defect has the name.
 pub fn write(mill: Mill, name: Str) -> Text? {
-  // The defects that are looked for are all those of that name, and no others.
-  claim before find(_, searched, _) {
-    searched.size == mill.reels.size and every at, reel in mill.reels {
-      searched[at].defects == reel.defects.filter(defect => defect.name == name)
-    }
-  }
+  claim before find(searched, sought) { identical(searched, mill) and sought == name }
 
-  named = mill.reels.map(reel => Reel {
-    name: reel.name,
-    area: reel.area,
-    defects: reel.defects.filter(defect => defect.name == name),
-  })
-
-  reels = named.map(reel => IndexedReel(reel))
-  sightings = find(mill, reels, name)
+  sightings = find(mill, name)
   if sightings.is_empty() { return none }
-  sightings
-    .chunks_by(seen => mill.line_of_defect(seen.mark.reel, name))
-    .map(parts => section(mill, reels, parts))
-    .join("\n")
+  sightings.chunks_by(seen => seen.mark.defect).map(parts => section(mill, parts)).join("\n")
 }
 
-// The parts of these reels' defects, by the line that logged them and then in the report's order.
-fn find(mill: Mill, reels: [IndexedReel], name: Str) -> List<Sighting> {
+// The patches that the defects of this name have on a reel.
+spec fn patches_named(mill: Mill, reel: Int, name: Str) -> [Patch] {
+  made = mill.reels.get(reel) else return []
+  made.patches.filter(patch => mill.defects.get(patch.defect)?.name == name)
+}
+
+// The parts of the defects of this name, in the log's order of defects and then in the report's.
+fn find(mill: Mill, name: Str) -> List<Sighting> {
   // Every bit of each defect is in just one part, and no other paper is in any.
   claim every probe: Probe {
-    times_seen(result, probe)
-      == Int(is_traceable(probe, reels) and was_made(mill.reels, probe.spot()))
+    times_seen(result, probe) == Int(
+      is_in_patch(probe.spot(), patches_named(mill, probe.reel, name), probe)
+        and was_made(mill.reels, probe.spot())
+    )
+  }
+
+  // Each part is put down to the defect whose paper it is.
+  claim every seen in result {
+    patches_named(mill, seen.mark.reel, name).get(seen.mark.patch)?.defect == seen.mark.defect
   }
 
   // Each part is on the piece that it names, at the place that it gives.
   claim every seen in result { is_there(seen, mill) }
 
+  named =
+    mill.reels.map(reel => reel.patches.filter(patch => mill.defects[patch.defect].name == name))
+  reels = named.map(patches => PatchIndex(patches))
   var sightings = List<Sighting>()
   for at, piece in mill.pieces {
     invariant every probe: Probe {
@@ -59,10 +60,7 @@ fn find(mill: Mill, reels: [IndexedReel], name: Str) -> List<Sighting> {
     sightings.append(locate(piece.winding, reels).map(mark => Sighting { piece: at, mark }))
   }
 
-  sightings.sort_by(seen => {
-    (mill.line_of_defect(seen.mark.reel, name), rank(mill.pieces[seen.piece].kind))
-  })
-
+  sightings.sort_by(seen => (seen.mark.defect, rank(mill.pieces[seen.piece].kind)))
   sightings
 }
 
@@ -72,13 +70,11 @@ table rank(kind: Kind) -> Int {
   :waste   => 2
 }
 
-fn section(mill: Mill, reels: [IndexedReel], parts: [Sighting]) -> Text {
-  first = parts[0].mark
-  reel = reels[first.reel]
-  defect = reel.defects[first.defect]
-  line = mill.line_of_defect(first.reel, defect.name)
+fn section(mill: Mill, parts: [Sighting]) -> Text {
+  defect = mill.defects[parts[0].mark.defect]
+  source = mill.name_in_log(mill.pieces[defect.source])
   note = if defect.note.is_empty() { "" } else { ": {defect.note}" }
-  "Defect {defect.name} on {defect.found_on else reel.name}, line {line}{note}\n" + indented_table(
+  "Defect {defect.name} on {source}, line {defect.line}{note}\n" + indented_table(
     ["now on", "reel", "along reel", "across reel", "from core", "from outer end", "across"],
     parts.map(seen => row(mill, seen)),
   )
