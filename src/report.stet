@@ -142,5 +142,7 @@ fn waste_row(
 
 pub fn indented_table(take headings: List<Text>, take rows: List<List<Text>>) -> Text {
   rows.insert(0, headings)
-  unicode.format_table(rows, []).lines().map(line => "  {line.trim_end()}\n").join("")
+  var text = ""
+  for line in unicode.format_table(rows, []).lines() { text.add("  {line.trim_end()}\n") }
+  text
 }
