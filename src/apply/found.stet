@@ -1,5 +1,5 @@
-// Works a defect that was found on a roll back to its reels. From then on it's kept like any other,
-// in their coordinates, so it follows its paper wherever that goes.
+// Carries out a `found` record, by working its defect back from the roll to the reels. From then on
+// it's kept like any other, in their coordinates, so it follows its paper wherever that goes.
 part of mill
 
 fn Mill.add_finding(edit self, finding: Finding, line: Int) {
