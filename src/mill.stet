@@ -1,6 +1,14 @@
-// All the paper that the log has spoken of so far, and the rules for changing it.
+// All the paper and the defects that the log has spoken of so far.
+
+// The code that carries out each kind of record.
 part apply/defect, apply/found, apply/reel, apply/run
-part finding_lemmas, pulls, reasons, rewinds, rules
+
+// What that code should do, for the claims. The terms there call none of that code, so that a slip
+// in it can't change them.
+part rules/accepted, rules/invariants, rules/rejected, rules/rewinds
+
+// The steps of the proofs that the code keeps those rules.
+part lemmas/found, lemmas/run
 
 import ./defects { Area, Defect, Patch, Reel, probe_for }
 import ./lengths { Extent, Span }

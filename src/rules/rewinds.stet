@@ -1,4 +1,4 @@
-// What an engineer expects of a rewind, stated without the definitions in rules.stet of what a run
+// What an engineer expects of a rewind, stated without accepted.stet's definitions of what a run
 // does. These functions are only here for their claims, and go through `Mill.apply` as main does.
 part of mill
 

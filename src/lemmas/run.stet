@@ -1,5 +1,5 @@
-// The middle of the proof of a run. `Mill.plan_pulls` shows that its pulls mean what the record's
-// feeds do, and `unwind` that it moves the paper as the pulls say.
+// The terms that the proof of apply/run.stet goes through. There, `Mill.plan_pulls` shows that its
+// pulls mean what the record's feeds do, and `unwind` that it moves the paper as the pulls say.
 part of mill
 
 spec fn pulled_length(pulls: [Pull]) -> Int { pulls.sum(pull => pull.length) }

@@ -1,5 +1,5 @@
-// The middle of the proof of a finding. The rules speak of the places on a roll, and the code of
-// the stretches that it cuts out there. These show that both mean the same paper.
+// Lemmas for the proof of apply/found.stet. The rules speak of the places on a roll, and the code
+// of the stretches that it cuts out there. These show that both mean the same paper.
 part of mill
 
 // Any part of a piece holds only paper that was made, and none of it twice.

@@ -1,69 +1,6 @@
-// The terms of the mill's claims: what's true of every mill, and what each record should do to one.
-// They share nothing with the code that applies a record, so that a slip there can't change them.
+// Which records should be accepted, and what each should do to the mill. Start from `Mill.allows`
+// and `Mill.leads_to`.
 part of mill
-
-spec fn is_explained(piece: Piece) -> Bool {
-  match piece.last_unwound_on {
-    some(_) => piece.winding.length < piece.length_as_made
-    none => piece.winding.length == piece.length_as_made and piece.winding.length > 0
-  }
-}
-
-spec fn names_match(piece_by_name: Map<Text, Size>, pieces: [Piece], reels: [Reel]) -> Bool {
-  (every name, at in piece_by_name { at < pieces.size and name_of(pieces[at].kind, reels) == name })
-    and every at, piece in pieces {
-      piece.kind is :waste
-        or (name_of(piece.kind, reels) is some(name) and piece_by_name.get(name) == at)
-    }
-}
-
-spec fn name_of(kind: Kind, reels: [Reel]) -> Text? {
-  match kind {
-    :reel(reel) => reels.get(reel)?.name
-    :roll(name) => name
-    :waste => none
-  }
-}
-
-// Whether each patch is of a defect, and on its reel that defect's name leads to that defect.
-spec fn patches_are_named(
-  by_name: Map<(Size, Text), Size>,
-  defects: [Defect],
-  reels: [Reel],
-) -> Bool {
-  every number, reel in reels {
-    every patch in reel.patches {
-      patch.defect < defects.size
-        and by_name.get((number, defects[patch.defect].name)) == patch.defect
-    }
-  }
-}
-
-// Whether each name that's taken on a reel leads to a defect of that name, with a patch there.
-spec fn names_have_patches(
-  by_name: Map<(Size, Text), Size>,
-  defects: [Defect],
-  reels: [Reel],
-) -> Bool {
-  every reel: Size {
-    every name: Text {
-      if by_name.get((reel, name)) is some(at) {
-        at < defects.size
-          and defects[at].name == name
-          and reel < reels.size
-          and any patch in reels[reel].patches { patch.defect == at }
-      }
-    }
-  }
-}
-
-pub spec fn copies_in(pieces: [Piece], spot: Spot) -> Int {
-  pieces.sum(piece => copies(piece.winding.stretches, spot))
-}
-
-pub spec fn was_made(reels: [Reel], spot: Spot) -> Bool {
-  0 <= spot.reel < reels.size and reels[spot.reel].area.covers(spot.along, spot.across)
-}
 
 spec fn Mill.winding_of(self, name: Str) -> Winding? {
   at = @piece_by_name.get(name) else return none
@@ -316,15 +253,6 @@ spec fn dates_pieces(before: [Piece], line: Int, after: [Piece]) -> Bool {
         and now.last_unwound_on
           == if now.winding.length < was.winding.length { some(line) } else { was.last_unwound_on }
     }
-  }
-}
-
-// Whether every reel is still there, with every patch that it had, in the same place.
-spec fn keeps_patches(before: [Reel], after: [Reel]) -> Bool {
-  before.size <= after.size and every at, was in before {
-    after[at].name == was.name
-      and after[at].area == was.area
-      and was.patches.is_prefix_of(after[at].patches)
   }
 }
 
