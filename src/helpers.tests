@@ -1,12 +1,12 @@
 // What the tests of several modules share.
 import ./mill { Mill }
-import ./tracer { Tracer }
+import ./log_reader { LogReader }
 
 // The mill that a log leaves. This fails if any of its records is rejected.
 pub fn mill_from_bytes(log: [u8]) -> Mill {
-  var tracer = Tracer.new()
-  for line in log.split('\n') { tracer.add_line(line) }
-  tracer.finish()
+  var reader = LogReader.new()
+  for line in log.split('\n') { reader.add_line(line) }
+  reader.finish()
 }
 
 pub fn mill_from(lines: [Str]) -> Mill { mill_from_bytes(lines.join("\n")) }

@@ -9,8 +9,8 @@ import ./lengths
 import ./mill { Mill }
 import ./records
 import ./report
-import ./tracer { Problem, Tracer }
-import ./whereabouts
+import ./log_reader { Problem, LogReader }
+import ./trace
 
 // Reads a paper mill's log of slitting and splicing, from FILE or standard input, and prints each
 // finished roll's ancestry and defects. The log has one record on each line:
@@ -42,18 +42,18 @@ spec fn was_size_refused() -> Bool { parse_size returned none }
 
 spec fn was_any_rejected() -> Bool { records.parse failed _ or Mill.apply failed _ }
 
-fn read_log(file: cli.FileOrDash?) -> Tracer {
+fn read_log(file: cli.FileOrDash?) -> LogReader {
   claim if succeeds { result.problems.is_empty() == not was_any_rejected() }
 
-  var tracer = Tracer.new()
+  var reader = LogReader.new()
   io.reader_or_stdin(file?.path()).each_line(line => {
     // No line is skipped, changed or handed on twice.
-    claim Tracer.add_line(text: line) called and Tracer.add_line.calls.size == 1
+    claim LogReader.add_line(text: line) called and LogReader.add_line.calls.size == 1
 
-    tracer.add_line(line)
+    reader.add_line(line)
   })
 
-  tracer
+  reader
 }
 
 fn reject(problems: [Problem]) -> u8 {
@@ -81,7 +81,7 @@ fn main() -> u8 {
   // trace if there's a defect to trace.
   claim cli.read<Options> failed _ or was_size_refused() or read_log called
   claim if not was_any_rejected() {
-    after read_log(_) returned _ { io.write_stdout called or whereabouts.write returned none }
+    after read_log(_) returned _ { io.write_stdout called or trace.write returned none }
   }
 
   // A log that was read to its end has all of its problems listed.
@@ -94,16 +94,16 @@ fn main() -> u8 {
   }
 
   // What's printed is the report on the mill that the log left, or the trace that was asked for.
-  claim before Tracer.finish(tracer) {
-    any read_log(_) returned log { identical(log, tracer) }
+  claim before LogReader.finish(reader) {
+    any read_log(_) returned log { identical(log, reader) }
   }
 
   claim before report.write(mill, _) {
-    any Tracer.finish(_) returned left { identical(left, mill) }
+    any LogReader.finish(_) returned left { identical(left, mill) }
   }
 
-  claim before whereabouts.write(mill, name) {
-    (any Tracer.finish(_) returned left { identical(left, mill) })
+  claim before trace.write(mill, name) {
+    (any LogReader.finish(_) returned left { identical(left, mill) })
       and any cli.read<Options> returned options { options.trace == name }
   }
 
@@ -123,12 +123,10 @@ fn main() -> u8 {
 
   claim before io.write_stdout(bytes) {
     (any report.write(_, _) returned text { text.bytes == bytes })
-      or any whereabouts.write(_, _) returned traced {
-        traced is some(text) and text.bytes == bytes
-      }
+      or any trace.write(_, _) returned traced { traced is some(text) and text.bytes == bytes }
   }
 
-  claim if whereabouts.write returned none { result == 2 }
+  claim if trace.write returned none { result == 2 }
   claim if was_size_refused() { result == 2 and read_log never called }
 
   // A script can tell from the exit code whether it got a whole report.
@@ -141,11 +139,11 @@ fn main() -> u8 {
       else return io.report(2, "reeltrace: --min-size needs a distance above zero, such as 5mm")
   }
 
-  tracer = read_log(options.file) catch e { return io.report(2, "reeltrace: {e}") }
-  mill = tracer.finish() catch rejected { return reject(rejected.problems) }
+  reader = read_log(options.file) catch e { return io.report(2, "reeltrace: {e}") }
+  mill = reader.finish() catch rejected { return reject(rejected.problems) }
   text = match options.trace {
     none => report.write(mill, min_size)
-    some(name) => whereabouts.write(mill, name) else {
+    some(name) => trace.write(mill, name) else {
       io.print_error("reeltrace: no defect is named {name}")
       return 2
     }

@@ -4,7 +4,7 @@
 import ./helpers { mill_from }
 import ./lengths { Extent }
 import ./report
-import ./whereabouts
+import ./trace
 
 type Small = Int where 0 <= it <= 7
 
@@ -443,7 +443,7 @@ fn outcome(log: [Text], traced: Str? = none, min_size: Extent? = none) -> List<T
   }
 
   text = match traced {
-    some(name) => whereabouts.write(mill, name) else "no such defect"
+    some(name) => trace.write(mill, name) else "no such defect"
     none => report.write(mill, min_size)
   }
 

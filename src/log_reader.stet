@@ -8,20 +8,20 @@ pub data Problem { line: Int, reason: Text }
 
 pub data RejectedLog { problems: List<Problem> }
 
-pub type Tracer {
+pub type LogReader {
   mill: Mill = Mill.new(),
   line: Int = 0,
   pub readonly problems: List<Problem> = [],
   never_made: Map<Text, Int> = Map(),  // The names that rejected records gave, with their lines.
 }
 
-pub fn Tracer.new() -> Tracer {
+pub fn LogReader.new() -> LogReader {
   claim result.line == 0 and result.problems.is_empty() and result.mill.pieces.is_empty()
 
-  Tracer {}
+  LogReader {}
 }
 
-pub fn Tracer.add_line(edit self, text: [u8]) {
+pub fn LogReader.add_line(edit self, text: [u8]) {
   claim @line == old @line + 1
 
   // A line that's rejected is listed once, with its number, and no other line is.
@@ -62,7 +62,7 @@ pub fn Tracer.add_line(edit self, text: [u8]) {
 
 // With a record left out, defects could be shown in the wrong places on rolls that look fine. So
 // there's only a mill to report on if every record was accepted.
-pub fn Tracer.finish(take self) -> Mill {
+pub fn LogReader.finish(take self) -> Mill {
   claim succeeds == (old @problems).is_empty()
   claim if succeeds { identical(result, old @mill) }
   claim if fails RejectedLog(rejected) { rejected.problems == old @problems }
@@ -72,7 +72,7 @@ pub fn Tracer.finish(take self) -> Mill {
 }
 
 // Points from a record that only fails because of an earlier one to that one.
-fn Tracer.explain(self, rejection: Rejection) -> Text {
+fn LogReader.explain(self, rejection: Rejection) -> Text {
   if rejection is :unknown_source(name) | :unknown_reel(name)
       and @never_made.get(name) is some(line) {
     return "{rejection.reason()} (line {line}, which would have made it, was rejected)"

@@ -16,9 +16,9 @@ spec fn is_there(seen: Sighting, mill: Mill) -> Bool {
 
 // Returns none if no defect has the name.
 pub fn write(mill: Mill, name: Str) -> Text? {
-  claim before find(searched, sought) { identical(searched, mill) and sought == name }
+  claim before sightings_of(searched, sought) { identical(searched, mill) and sought == name }
 
-  sightings = find(mill, name)
+  sightings = sightings_of(mill, name)
   if sightings.is_empty() { return none }
   sightings.chunks_by(seen => seen.mark.defect).map(parts => section(mill, parts)).join("\n")
 }
@@ -30,7 +30,7 @@ spec fn patches_named(mill: Mill, reel: Int, name: Str) -> [Patch] {
 }
 
 // The parts of the defects of this name, in the log's order of defects and then in the report's.
-fn find(mill: Mill, name: Str) -> List<Sighting> {
+fn sightings_of(mill: Mill, name: Str) -> List<Sighting> {
   // Every bit of each defect is in just one part, and no other paper is in any.
   claim every probe: Probe {
     times_seen(result, probe) == Int(
