@@ -63,7 +63,7 @@ pub type Mill {
   claim every reel in @reels { reel.area.along.start == 0 and reel.area.across.start == 0 }
 
   // Whoever cites a piece that has lost paper can be told when that happened.
-  claim every piece in @pieces { is_explained(piece) }
+  claim every piece in @pieces { has_line_if_unwound(piece) }
 
   // Once a defect has been accepted, nothing moves it, changes it or drops it.
   claim every method {

@@ -125,7 +125,7 @@ fn Words.note(edit self) -> Text {
   note
 }
 
-// A range in a note wouldn't be traced, so a roll that got just that paper would look clean.
+// A range in a note wouldn't be tracked, so a roll that got just that paper would look clean.
 fn has_range(note: [u8]) -> Bool {
   for at, byte in note {
     if byte.is_digit() and note[..at].ends_with("..") { return true }
@@ -269,8 +269,8 @@ fn Words.skip(edit self) { @rest = @rest.trim_start()[@peek().size..] }
 
 fn Words.expected(self, wanted: Str) -> Malformed {
   word = @peek()
-  found = if word.is_empty() { "the record ends" } else { "found '{made_visible(word)}'" }
-  Malformed { reason: "expected {wanted}, but {found}" }
+  instead = if word.is_empty() { "the record ends" } else { "found '{made_visible(word)}'" }
+  Malformed { reason: "expected {wanted}, but {instead}" }
 }
 
 fn made_visible(word: Str) -> Text {

@@ -80,11 +80,11 @@ pub fn SpanIndex.overlapping(self, window: Span) -> List<Size> {
 
   claim every at in 1..result.size { result[at - 1] < result[at] }
 
-  var found = List<Size>()
-  @tree.search(@spans, window, edit found)
-  found.sort()
-  prove every at in 1..found.size { found[at - 1] != found[at] } by { repeat_is_counted(found, at) }
-  found
+  var hits = List<Size>()
+  @tree.search(@spans, window, edit hits)
+  hits.sort()
+  prove every at in 1..hits.size { hits[at - 1] != hits[at] } by { repeat_is_counted(hits, at) }
+  hits
 }
 
 proof fn repeat_is_counted(numbers: [Size], at: Int) {
@@ -93,30 +93,28 @@ proof fn repeat_is_counted(numbers: [Size], at: Int) {
   claim if numbers[at - 1] == numbers[at] { times_listed(numbers, numbers[at]) >= 2 }
 }
 
-fn Tree.search(self, spans: [Span], window: Span, edit found: List<Size>) {
+fn Tree.search(self, spans: [Span], window: Span, edit hits: List<Size>) {
   proved require @is_sound(spans)
 
   claim every number: Int {
-    times_listed(found, number)
-      == times_listed(old found, number)
+    times_listed(hits, number)
+      == times_listed(old hits, number)
         + if overlaps(spans, number, window) { @times_held(number) } else { 0 }
   }
 
   match self {
     :leaf(numbers) => for at, number in numbers {
       invariant every other: Int {
-        times_listed(found, other)
-          == times_listed(old found, other)
+        times_listed(hits, other)
+          == times_listed(old hits, other)
             + if overlaps(spans, other, window) { times_listed(numbers[..at], other) } else { 0 }
       }
 
-      if spans[number].start < window.end and window.start < spans[number].end {
-        found.push(number)
-      }
+      if spans[number].start < window.end and window.start < spans[number].end { hits.push(number) }
     }
     :fork(start, end, low, high) => if start < window.end and window.start < end {
-      low.search(spans, window, edit found)
-      high.search(spans, window, edit found)
+      low.search(spans, window, edit hits)
+      high.search(spans, window, edit hits)
     }
   }
 }

@@ -250,7 +250,7 @@ pub proof fn origin_is_held(stretches: [Stretch], width: Int, along: Int, across
 }
 
 // The paper that lies between two distances from the core, at its full width.
-pub fn Winding.section(self, between: Span) -> Winding {
+pub fn Winding.segment(self, between: Span) -> Winding {
   require between.end <= @length
 
   claim never panics
@@ -263,22 +263,22 @@ pub fn Winding.section(self, between: Span) -> Winding {
     }
   }
 
-  var section = Winding.empty(@width)
+  var segment = Winding.empty(@width)
   passed = @milestones.partition_point(milestone => milestone <= between.start)
   var at = passed * milestone_gap, start = if passed == 0 { 0 } else { @milestones[passed - 1] }
   while start < between.end {
     invariant 0 <= at <= @stretches.size and start == total_length(@stretches[..at])
-    invariant section.width == @width
-    invariant section.length == max(min(start, between.end) - between.start, 0)
-    invariant (section.stretches.size > 1)
+    invariant segment.width == @width
+    invariant segment.length == max(min(start, between.end) - between.start, 0)
+    invariant (segment.stretches.size > 1)
       == has_splice(@stretches[..at], between.start, between.end)
     invariant every spot: Spot {
-      copies(section.stretches, spot) <= copies(@stretches[..at], spot)
+      copies(segment.stretches, spot) <= copies(@stretches[..at], spot)
     }
 
-    invariant every along in 0..section.length {
+    invariant every along in 0..segment.length {
       every across: Int {
-        origin(section.stretches, along, across)
+        origin(segment.stretches, along, across)
           == origin(@stretches, between.start + along, across)
       }
     }
@@ -288,14 +288,14 @@ pub fn Winding.section(self, between: Span) -> Winding {
     end = start + stretch.along.size()
     if end > between.start {
       part = Span { start: max(between.start, start) - start, end: min(between.end, end) - start }
-      section.wind_on(stretch.shortened(part))
+      segment.wind_on(stretch.shortened(part))
     }
 
     start = end
     at += 1
   }
 
-  section
+  segment
 }
 
 // The part that lies between two distances from the stretch's inner end.

@@ -52,24 +52,24 @@ test "a lane has its share of every stretch, and a lane of a lane adds up the of
     == spliced().stretches.map(whole => Stretch { ..whole, across: Span { start: 3, end: 6 } })
 }
 
-test "a section has the paper between two distances from the core, unturned" {
-  expect spliced().section(Span { start: 98, end: 103 }).stretches
+test "a segment has the paper between two distances from the core, unturned" {
+  expect spliced().segment(Span { start: 98, end: 103 }).stretches
     == [stretch(0, 0, 2, true), stretch(1, 47, 50, true)]
-  expect rewound(spliced()).section(Span { start: 47, end: 52 }).stretches
+  expect rewound(spliced()).segment(Span { start: 47, end: 52 }).stretches
     == [stretch(1, 47, 50, false), stretch(0, 0, 2, false)]
-  expect spliced().section(Span { start: 0, end: 150 }) == spliced()
+  expect spliced().segment(Span { start: 0, end: 150 }) == spliced()
 }
 
-test "a section that only touches a splice has one stretch" {
-  expect spliced().section(Span { start: 90, end: 100 }).stretches == [stretch(0, 0, 10, true)]
-  expect spliced().section(Span { start: 100, end: 110 }).stretches == [stretch(1, 40, 50, true)]
+test "a segment that only touches a splice has one stretch" {
+  expect spliced().segment(Span { start: 90, end: 100 }).stretches == [stretch(0, 0, 10, true)]
+  expect spliced().segment(Span { start: 100, end: 110 }).stretches == [stretch(1, 40, 50, true)]
 }
 
-test "a roll that has been cut down has the sections that it had before" {
+test "a roll that has been cut down has the segments that it had before" {
   var source = spliced(), roll = Winding.empty(10)
   roll.wind_from(edit source, each(10, 50, 60))
   between = Span { start: 80, end: source.length }
-  expect source.section(between) == spliced().section(between)
+  expect source.segment(between) == spliced().segment(between)
 }
 
 // Each stretch is 2 long, and comes from the reel that has its number.
@@ -88,9 +88,9 @@ test "every place is found on a roll that has gained and lost milestones" {
   scrap.wind_from(edit roll, 399 - 2 * kept)
   wind_on_reels(edit roll, kept, 200)
   for number in 0..199 {
-    expect roll.section(Span { start: 2 * number, end: 2 * number + 1 }).stretches
+    expect roll.segment(Span { start: 2 * number, end: 2 * number + 1 }).stretches
       == [stretch(number, 1, 2, true)]
-    expect roll.section(Span { start: 2 * number + 1, end: 2 * number + 3 }).stretches
+    expect roll.segment(Span { start: 2 * number + 1, end: 2 * number + 3 }).stretches
       == [stretch(number, 0, 1, true), stretch(number + 1, 1, 2, true)]
   }
 }

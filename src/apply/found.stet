@@ -11,9 +11,9 @@ fn Mill.add_finding(edit self, finding: Finding, line: Int) {
   claim if succeeds { (old self).dates_changes(line, self) }
 
   source = @piece_by_name.get(finding.source) else fail Rejection.unknown_source(finding.source)
-  parts = @paper_at(finding, source)
-  proof reaches_its_parts(self, finding, parts)
-  if @earliest_clash(parts, finding.name) is some(earlier) {
+  marked = @paper_at(finding, source)
+  proof reaches_marked_reels(self, finding, marked)
+  if @earliest_clash(marked, finding.name) is some(earlier) {
     fail Rejection.defect_repeated(finding.name, earlier)
   }
 
@@ -23,23 +23,23 @@ fn Mill.add_finding(edit self, finding: Finding, line: Int) {
     line,
     source,
     length: finding.along.size(),
-    width: parts[0].across.size(),
+    width: marked[0].across.size(),
     note: finding.note,
   })
 
-  for at, part in parts {
+  for at, stretch in marked {
     invariant @reels.size == (old @reels).size and keeps_patches(old @reels, @reels)
     invariant every spot: Spot {
-      times_covered(@reels, defect, spot) == copies(parts[..at], spot)
+      times_covered(@reels, defect, spot) == copies(marked[..at], spot)
     }
 
-    invariant are_patches_of(defect, parts[0].across.size(), finding, old @reels, @reels)
+    invariant are_patches_of(defect, marked[0].across.size(), finding, old @reels, @reels)
     invariant patches_are_named(@defect_by_name, @defects, @reels)
     invariant names_have_patches(@defect_by_name, @defects, @reels)
 
-    @defect_by_name[(part.reel, finding.name)] = defect
-    area = Area { along: part.along, across: part.across }
-    @reels[part.reel].patches.push(Patch { defect, area })
+    @defect_by_name[(stretch.reel, finding.name)] = defect
+    area = Area { along: stretch.along, across: stretch.across }
+    @reels[stretch.reel].patches.push(Patch { defect, area })
   }
 }
 
@@ -56,9 +56,9 @@ fn Mill.paper_at(self, finding: Finding, index: Size) -> List<Stretch> {
   }
 
   claim if succeeds {
-    result.size > 0 and every part in result {
-      part.reel < @reels.size
-        and part.across.size() == (finding.across else @reels[part.reel].area.across).size()
+    result.size > 0 and every stretch in result {
+      stretch.reel < @reels.size
+        and stretch.across.size() == (finding.across else @reels[stretch.reel].area.across).size()
     }
   }
 
@@ -80,19 +80,19 @@ fn Mill.paper_at(self, finding: Finding, index: Size) -> List<Stretch> {
     :outer_end => finding.along.mirrored(winding.length)
   }
 
-  section = winding.section(from_core)
+  segment = winding.segment(from_core)
   prove from_core.start == inner_end(finding, winding)
     and from_core.end == outer_end(finding, winding)
-  prove is_laid_over(section, winding, from_core.start, 0)
-  proof holds_real_paper(self, index, section)
+  prove is_laid_over(segment, winding, from_core.start, 0)
+  proof holds_real_paper(self, index, segment)
   if finding.across is some(across) {
-    lane = section.lane(across)
-    proof lane_is_found(self, finding, winding, section, lane)
+    lane = segment.lane(across)
+    proof lane_is_found(self, finding, winding, segment, lane)
     proof holds_real_paper(self, index, lane)
     return lane.stretches
   }
 
-  [only] = section.stretches else fail Rejection.across_a_splice
+  [only] = segment.stretches else fail Rejection.across_a_splice
   widened = Stretch { ..only, across: @reels[only.reel].area.across }
   prove was_made(@reels, Spot {
     reel: only.reel,
@@ -105,14 +105,14 @@ fn Mill.paper_at(self, finding: Finding, index: Size) -> List<Stretch> {
 }
 
 // The first line that gave this name to a defect on any of these stretches' reels.
-fn Mill.earliest_clash(self, parts: [Stretch], name: Str) -> Int? {
+fn Mill.earliest_clash(self, marked: [Stretch], name: Str) -> Int? {
   claim match result {
-    none => every part in parts { not @defect_by_name.has((part.reel, name)) }
-    some(first) => (any part in parts { @line_that_logged(part.reel, name) == first })
-      and every part in parts { first <= (@line_that_logged(part.reel, name) else first) }
+    none => every stretch in marked { not @defect_by_name.has((stretch.reel, name)) }
+    some(first) => (any stretch in marked { @line_that_logged(stretch.reel, name) == first })
+      and every stretch in marked { first <= (@line_that_logged(stretch.reel, name) else first) }
   }
 
-  parts
-    .filter_map(part => @defect_by_name.get((part.reel, name)).map(clash => @defects[clash].line))
+  marked
+    .filter_map(stretch => some(@defects[try @defect_by_name.get((stretch.reel, name))].line))
     .min()
 }

@@ -35,7 +35,7 @@ fn Mill.run_winder(edit self, run: Run, line: Int) {
     }
 
     invariant dates_pieces(old @pieces, line, @pieces)
-    invariant every piece in @pieces { is_explained(piece) }
+    invariant every piece in @pieces { has_line_if_unwound(piece) }
     invariant names_match(@piece_by_name, @pieces, @reels)
     invariant every later in at..run.lanes.size {
       if run.lanes[later].target is :roll(name) { not @piece_by_name.has(name) }
@@ -99,7 +99,7 @@ fn kind_of(target: Target) -> Kind {
   }
 }
 
-// A feed whose piece has been found, and has that much left.
+// A feed whose piece has been looked up, and has that much left.
 data Pull { piece: Size, length: Extent }
 
 fn Mill.plan_pulls(self, feeds: [Feed], line: Int) -> List<Pull> {
@@ -165,7 +165,7 @@ fn length_to_pull(feed: Feed, length_as_made: Int, left: Int, last_unwound_on: I
 fn lane_widths(lanes: [Lane], width: Extent) -> List<Extent> {
   proved require lanes.count(lane => lane.width is none) <= 1
 
-  claim succeeds == fill(lanes, width)
+  claim succeeds == lanes_fill_width(lanes, width)
   claim if fails Rejection(why) { bears_out_widths(why, lanes, width) }
   claim if succeeds { result.size == lanes.size and result.sum() == width }
   claim if succeeds { result == widths_of(lanes, width) }

@@ -30,12 +30,12 @@ proof fn lane_is_found(
   mill: Mill,
   finding: Finding,
   winding: Winding,
-  section: Winding,
+  segment: Winding,
   lane: Winding,
 ) {
-  require section.length == finding.along.size()
-  require is_laid_over(section, winding, inner_end(finding, winding), 0)
-  require finding.across is some(span) and lane.is_lane_of(section, span.start, span.size())
+  require segment.length == finding.along.size()
+  require is_laid_over(segment, winding, inner_end(finding, winding), 0)
+  require finding.across is some(span) and lane.is_lane_of(segment, span.start, span.size())
 
   claim every spot: Spot {
     (copies(lane.stretches, spot) > 0) == mill.is_found(finding, winding, spot)
@@ -96,18 +96,18 @@ proof fn widened_is_found(
   }
 }
 
-proof fn reaches_its_parts(mill: Mill, finding: Finding, parts: [Stretch]) {
+proof fn reaches_marked_reels(mill: Mill, finding: Finding, marked: [Stretch]) {
   require mill.winding_of(finding.source) is some(winding) and every spot: Spot {
-    copies(parts, spot) == Int(mill.is_found(finding, winding, spot))
+    copies(marked, spot) == Int(mill.is_found(finding, winding, spot))
   }
 
   claim if mill.winding_of(finding.source) is some(winding) {
-    (every part in parts { mill.reaches(finding, winding, part.reel) }) and every reel: Int {
+    (every stretch in marked { mill.reaches(finding, winding, stretch.reel) }) and every reel: Int {
       if mill.reaches(finding, winding, reel) {
-        any part in parts { part.reel == reel }
+        any stretch in marked { stretch.reel == reel }
       }
     }
   }
 
-  prove every part in parts { copies(parts, part.origin(0, 0)) > 0 }
+  prove every stretch in marked { copies(marked, stretch.origin(0, 0)) > 0 }
 }

@@ -8,7 +8,7 @@ spec fn taken_from(pulls: [Pull], piece: Int) -> Int {
   pulls.sum(pull => if pull.piece == piece { pull.length } else { 0 })
 }
 
-// The same as `Mill.comes_off`, for feeds whose pieces have been found.
+// The same as `Mill.comes_off`, for feeds whose pieces have been looked up.
 spec fn pulled(pieces: [Piece], pulls: [Pull], along: Int, across: Int) -> Spot? {
   last = pulls.last() else return none
   earlier = pulls[..pulls.size - 1]
@@ -24,7 +24,7 @@ spec fn is_pulled(was: Piece, length: Int, now: Piece) -> Bool {
     and now.length_as_made == was.length_as_made
     and now.winding.length == was.winding.length - length
     and now.winding.is_inner_part_of(was.winding)
-    and (is_explained(now) or not is_explained(was))
+    and (has_line_if_unwound(now) or not has_line_if_unwound(was))
 }
 
 // Whether the pulls take the same paper as the feeds, in the same order.

@@ -277,7 +277,7 @@ spec fn Mill.allows(self, record: Record) -> Bool {
         if @reaches(finding, winding, number) { not @has_defect_on(reel, finding.name) }
       }
     :run(run) => @can_splice(run.feeds, @fed_width(run))
-      and fill(run.lanes, @fed_width(run))
+      and lanes_fill_width(run.lanes, @fed_width(run))
       and @are_new(run.lanes)
   }
 }
@@ -295,7 +295,8 @@ spec fn Mill.can_splice(self, feeds: [Feed], width: Int) -> Bool {
     and @fed_length(feeds) <= Int.max_value()
 }
 
-spec fn fill(lanes: [Lane], width: Int) -> Bool {
+// Whether the lanes take up exactly this width, and each gets some of it.
+spec fn lanes_fill_width(lanes: [Lane], width: Int) -> Bool {
   widths = widths_of(lanes, width)
   widths.sum() == width and every each in widths { each > 0 }
 }

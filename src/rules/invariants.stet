@@ -1,7 +1,8 @@
 // The terms of the claims on `Mill`, which say what's true whatever records have been applied.
 part of mill
 
-spec fn is_explained(piece: Piece) -> Bool {
+// Whether a piece has a `last_unwound_on` just if it has lost paper, and isn't empty without one.
+spec fn has_line_if_unwound(piece: Piece) -> Bool {
   match piece.last_unwound_on {
     some(_) => piece.winding.length < piece.length_as_made
     none => piece.winding.length == piece.length_as_made and piece.winding.length > 0
