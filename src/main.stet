@@ -4,43 +4,75 @@
 // defect has the name to trace, and 3 if the report or the trace couldn't be written in full.
 import cli
 import io
-import ./lengths { Extent }
-import ./lengths
 import ./mill { Mill }
+import ./options { Options, Output, was_size_refused }
 import ./records
 import ./report
 import ./log_reader { Problem, LogReader }
 import ./trace
 
-// Reads a paper mill's log of slitting and splicing, from FILE or standard input, and prints each
-// finished roll's ancestry and defects. The log has one record on each line:
-//
-//   reel R1 length 9000m width 4100mm
-//   defect D1 on R1 along 10m..12.5m across 400mm..450mm any note
-//   found F1 on R1 from core 10m..12m across 0mm..50mm any note
-//   found F2 on R1 from outer end 3m..4m across reel any note
-//   slit R1 5000m into waste 100mm, A 2000mm, B rest
-//   cut A 1200m into C
-//   splice A + B 300m into D
-//   rewind D into E
-//   scrap E 20m
-data Options {
-  file: cli.FileOrDash?,
-  min_size: cli.AnyText?,  // only count defects under this size, such as 5mm, both along and across
-  trace: Text?,            // in place of the report, print where each defect of that name is
-}
-
-Options is cli.Cli {
-  file as "FILE", min_size as "--min-size SIZE", trace as "--trace NAME"
-}
-
-fn parse_size(text: Str) -> Extent? {
-  Extent.of(lengths.parse(text) catch _ { return none })
-}
-
-spec fn was_size_refused() -> Bool { parse_size returned none }
-
 spec fn was_any_rejected() -> Bool { records.parse failed _ or Mill.apply failed _ }
+
+fn main() -> u8 {
+  // A report is only printed if the whole log was read, and none of its records was rejected.
+  claim before io.write_stdout(_) { read_log returned _ and not was_any_rejected() }
+  claim never uses Stdout except [io.write_stdout, cli.read, cli.report]
+
+  // A script can tell from the exit code whether it got a whole report.
+  claim cli.read<Options> failed _ or (result == 0) == (io.write_stdout returned _)
+  claim if was_any_rejected() { result != 0 }
+  claim if was_size_refused() { result == 2 and read_log never called }
+
+  // Unless the command line is refused, `answer` is told what it asks for, and does all the rest.
+  claim cli.read<Options> failed _ or was_size_refused() or answer called
+  claim before answer(_, output) {
+    any cli.read<Options> returned given { given.asks_for(output) }
+  }
+
+  claim every answer returned code { result == code }
+  claim never uses read_log except [answer]
+  claim never uses reject except [answer]
+  claim never uses io.write_stdout except [answer]
+
+  given = cli.read<Options>("reeltrace", reject_repeats: true) catch e { return cli.report(e) }
+  output = given.output()
+    else return io.report(2, "reeltrace: --min-size needs a distance above zero, such as 5mm")
+  answer(given.file, output)
+}
+
+// Reads the log, and prints either the output or the rejected lines.
+fn answer(file: cli.FileOrDash?, output: Output) -> u8 {
+  claim read_log called
+
+  // A log that was read to its end has all of its problems listed.
+  claim if was_any_rejected() {
+    after read_log(_) returned _ { reject called }
+  }
+
+  claim before reject(problems) {
+    any read_log(_) returned log { log.problems == problems }
+  }
+
+  // A good log gets the output that was asked for, from the mill that it left.
+  claim if not was_any_rejected() {
+    after read_log(_) returned _ { print called }
+  }
+
+  claim before LogReader.finish(reader) {
+    any read_log(_) returned log { identical(log, reader) }
+  }
+
+  claim before print(printed, mill) {
+    printed == output and any LogReader.finish(_) returned left { identical(left, mill) }
+  }
+
+  claim every print returned code { result == code }
+  claim never uses io.write_stdout except [print]
+
+  reader = read_log(file) catch e { return io.report(2, "reeltrace: {e}") }
+  mill = reader.finish() catch rejected { return reject(rejected.problems) }
+  print(output, mill)
+}
 
 fn read_log(file: cli.FileOrDash?) -> LogReader {
   claim if succeeds { result.problems.is_empty() == not was_any_rejected() }
@@ -71,82 +103,22 @@ fn reject(problems: [Problem]) -> u8 {
   1
 }
 
-fn main() -> u8 {
-  // A report is only printed if the whole log was read, and none of its records was rejected.
-  claim before io.write_stdout(_) { read_log returned _ and not was_any_rejected() }
-  claim never uses Stdout except [io.write_stdout, cli.read, cli.report]
-  claim if was_any_rejected() { result != 0 }
-
-  // Unless the command line is refused, the log is read, and a good one gets its report, or its
-  // trace if there's a defect to trace.
-  claim cli.read<Options> failed _ or was_size_refused() or read_log called
-  claim if not was_any_rejected() {
-    after read_log(_) returned _ { io.write_stdout called or trace.write returned none }
-  }
-
-  // A log that was read to its end has all of its problems listed.
-  claim if was_any_rejected() {
-    after read_log(_) returned _ { reject called }
-  }
-
-  claim before reject(problems) {
-    any read_log(_) returned log { log.problems == problems }
-  }
-
-  // What's printed is the report on the mill that the log left, or the trace that was asked for.
-  claim before LogReader.finish(reader) {
-    any read_log(_) returned log { identical(log, reader) }
-  }
-
-  claim before report.write(mill, _) {
-    any LogReader.finish(_) returned left { identical(left, mill) }
-  }
-
-  claim before trace.write(mill, name) {
-    (any LogReader.finish(_) returned left { identical(left, mill) })
-      and any cli.read<Options> returned options { options.trace == name }
-  }
-
-  claim before report.write(_, _) {
-    any cli.read<Options> returned options { options.trace is none }
-  }
-
-  // The report gets the size that was asked for, and none if none was.
-  claim before report.write(_, size) {
-    any cli.read<Options> returned options {
-      match options.min_size {
-        some(given) => size is not none and parse_size(given.text()) == size
-        none => size is none
-      }
-    }
-  }
-
+fn print(output: Output, mill: Mill) -> u8 {
+  // What's printed is this mill's report or trace, as `output` says.
+  claim before report.write(shown, size) { identical(shown, mill) and output == :report(size) }
+  claim before trace.write(shown, name) { identical(shown, mill) and output == :trace(name) }
   claim before io.write_stdout(bytes) {
     (any report.write(_, _) returned text { text.bytes == bytes })
-      or any trace.write(_, _) returned traced { traced is some(text) and text.bytes == bytes }
+      or any trace.write(_, _) returned some(text) { text.bytes == bytes }
   }
 
+  // It's always printed, unless there's no defect to trace.
+  claim io.write_stdout called or trace.write returned none
   claim if trace.write returned none { result == 2 }
-  claim if was_size_refused() { result == 2 and read_log never called }
 
-  // A script can tell from the exit code whether it got a whole report.
-  claim cli.read<Options> failed _ or (result == 0) == (io.write_stdout returned _)
-
-  options = cli.read<Options>("reeltrace", reject_repeats: true) catch e { return cli.report(e) }
-  var min_size: Extent? = none
-  if options.min_size is some(given) {
-    min_size = parse_size(given.text())
-      else return io.report(2, "reeltrace: --min-size needs a distance above zero, such as 5mm")
-  }
-
-  reader = read_log(options.file) catch e { return io.report(2, "reeltrace: {e}") }
-  mill = reader.finish() catch rejected { return reject(rejected.problems) }
-  text = match options.trace {
-    none => report.write(mill, min_size)
-    some(name) => trace.write(mill, name) else {
-      io.print_error("reeltrace: no defect is named {name}")
-      return 2
-    }
+  text = match output {
+    :report(min_size) => report.write(mill, min_size)
+    :trace(name) => trace.write(mill, name) else return refuse_unknown_defect(name)
   }
 
   io.write_stdout(text) catch e {
@@ -154,4 +126,11 @@ fn main() -> u8 {
   }
 
   0
+}
+
+// The name is given back as it was typed. `io.report` would quote it or cut a long one short, and
+// even with `system.unquoted_line` it would escape a tab.
+fn refuse_unknown_defect(name: Str) -> u8 {
+  io.print_error("reeltrace: no defect is named {name}")
+  2
 }
