@@ -99,14 +99,16 @@ pub fn Winding.of_reel(reel: Size, length: Extent, width: Extent) -> Winding {
 
 fn Stretch.turned(self) -> Stretch { Stretch { ..self, is_reversed: not @is_reversed } }
 
-// Cuts a stretch this far from its outer end, and returns the inner part and the outer part.
-fn Stretch.split(self, outer_length: Extent) -> (Stretch, Stretch) {
-  require outer_length < @along.size()
+// The part that lies between two distances from the stretch's inner end.
+fn Stretch.shortened(self, between: Span) -> Stretch {
+  start = if @is_reversed { @along.end - between.end } else { @along.start + between.start }
+  Stretch { ..self, along: Span { start, end: start + between.size() } }
+}
 
-  cut = if @is_reversed { @along.start + outer_length } else { @along.end - outer_length }
-  low = Stretch { ..self, along: Span { start: @along.start, end: cut } }
-  high = Stretch { ..self, along: Span { start: cut, end: @along.end } }
-  if @is_reversed { (high, low) } else { (low, high) }
+// The part that lies between two distances from the stretch's front edge.
+fn Stretch.narrowed(self, between: Span) -> Stretch {
+  edge = @across.start
+  Stretch { ..self, across: Span { start: edge + between.start, end: edge + between.end } }
 }
 
 // Whether this is `whole` with nothing changed, except that some may have come off its outside.
@@ -123,7 +125,7 @@ pub fn Winding.wind_from(edit self, edit source: Winding, length: Extent) {
   require source.width == @width, length <= source.length, length <= Int.max_value() - @length
 
   claim @length == old @length + length and source.length == old source.length - length
-  claim @width == old @width and source.width == old source.width
+  claim @width == old @width
 
   // The paper that comes off first is wound on first, so it's turned around.
   claim every moved in 0..length {
@@ -140,11 +142,7 @@ pub fn Winding.wind_from(edit self, edit source: Winding, length: Extent) {
     }
   }
 
-  claim every along in 0..source.length {
-    every across: Int {
-      origin(source.stretches, along, across) == origin(old source.stretches, along, across)
-    }
-  }
+  claim source.is_inner_part_of(old source)
 
   // No paper is made or lost.
   claim every spot: Spot {
@@ -157,12 +155,7 @@ pub fn Winding.wind_from(edit self, edit source: Winding, length: Extent) {
   while wanted > 0 {
     invariant @length == old @length + length - wanted
     invariant source.length == old source.length - length + wanted
-    invariant every along in 0..source.length {
-      every across: Int {
-        origin(source.stretches, along, across) == origin(old source.stretches, along, across)
-      }
-    }
-
+    invariant source.is_inner_part_of(old source)
     invariant every along in old @length..@length {
       every across: Int {
         origin(@stretches, along, across)
@@ -195,9 +188,9 @@ fn Winding.unwind_stretch(edit self, max_length: Extent) -> Stretch {
 
   var outer = @stretches.pop() else panic("a winding that has a length has a stretch")
   if max_length < outer.along.size() {
-    (kept, cut_off) = outer.split(max_length)
-    @stretches.push(kept)
-    outer = cut_off
+    cut = outer.along.size() - max_length
+    @stretches.push(outer.shortened(Span { start: 0, end: cut }))
+    outer = outer.shortened(Span { start: cut, end: outer.along.size() })
   } else if is_milestone(@stretches.size) {
     _ = @milestones.pop()
   }
@@ -298,26 +291,22 @@ pub fn Winding.segment(self, between: Span) -> Winding {
   segment
 }
 
-// The part that lies between two distances from the stretch's inner end.
-fn Stretch.shortened(self, between: Span) -> Stretch {
-  start = if @is_reversed { @along.end - between.end } else { @along.start + between.start }
-  Stretch { ..self, along: Span { start, end: start + between.size() } }
+// Whether this is the whole length of the paper that lies this far in from `whole`'s front edge.
+pub spec fn Winding.is_lane_of(self, whole: Winding, edge: Int, width: Int) -> Bool {
+  @width == width and @length == whole.length and every along in 0..@length {
+    every across: Int {
+      origin(@stretches, along, across) == origin(whole.stretches, along, edge + across)
+    }
+  }
 }
 
 // The part of the paper that lies between two knives, along its whole length.
 pub fn Winding.lane(self, between: Span) -> Winding {
   require between.end <= @width
 
-  claim result.length == @length and result.width == between.size()
-  claim result.stretches.size == @stretches.size
-
   // Slitting only moves the front edge.
-  claim every along in 0..@length {
-    every across: Int {
-      origin(result.stretches, along, across) == origin(@stretches, along, between.start + across)
-    }
-  }
-
+  claim result.is_lane_of(self, between.start, between.size())
+  claim result.stretches.size == @stretches.size
   claim every spot: Spot {
     copies(result.stretches, spot)
       == copies_before(@stretches, spot, between.end)
@@ -340,15 +329,6 @@ pub fn Winding.lane(self, between: Span) -> Winding {
   }
 
   lane
-}
-
-// Whether this is the whole length of the paper that lies this far in from `whole`'s front edge.
-pub spec fn Winding.is_lane_of(self, whole: Winding, edge: Int, width: Int) -> Bool {
-  @width == width and @length == whole.length and every along in 0..@length {
-    every across: Int {
-      origin(@stretches, along, across) == origin(whole.stretches, along, edge + across)
-    }
-  }
 }
 
 // Divides the paper into lanes of these widths, from the front edge.
@@ -377,9 +357,4 @@ pub fn Winding.slit(self, widths: [Extent]) -> List<Winding> {
   }
 
   lanes
-}
-
-fn Stretch.narrowed(self, between: Span) -> Stretch {
-  edge = @across.start
-  Stretch { ..self, across: Span { start: edge + between.start, end: edge + between.end } }
 }
