@@ -4,7 +4,7 @@
 // from the roll's stretches, so no operation has to carry it along, and none can drop it.
 import ./lengths { Extent, Position, Span }
 import ./span_index { SpanIndex, times_listed }
-import ./windings { Spot, Stretch, Winding, copies, origin, total_length }
+import ./windings { Spot, Stretch, Winding, copies, origin, place_of, total_length }
 
 // A rectangle on a reel or a roll.
 pub data Area { along: Span, across: Span }
@@ -269,35 +269,9 @@ pub proof fn no_defect_is_hidden(winding: Winding, reels: [PatchIndex], spot: Sp
     }
   }
 
-  probe = probe_for(winding.stretches, winding.width, spot, patch)
+  held = place_of(winding.stretches, winding.width, spot)
+  probe = Probe { along: held.along, across: held.across, reel: spot.reel, patch }
   prove if locate(winding, reels) returns marks { times_marked(marks, probe) == 1 }
-}
-
-// Where a spot lies, if the stretches hold it.
-pub spec fn probe_for(stretches: [Stretch], width: Int, spot: Spot, patch: Int) -> Probe {
-  claim result.reel == spot.reel and result.patch == patch
-  claim if copies(stretches, spot) > 0
-      and every stretch in stretches { stretch.across.size() == width } {
-    0 <= result.along < total_length(stretches)
-      and 0 <= result.across < width
-      and origin(stretches, result.along, result.across) == spot
-  }
-
-  outer = stretches.last() else return Probe { along: 0, across: 0, reel: spot.reel, patch }
-  inner = stretches[..stretches.size - 1]
-  if not outer.holds(spot) { return probe_for(inner, width, spot, patch) }
-  offset = if outer.is_reversed {
-    outer.along.end - 1 - spot.along
-  } else {
-    spot.along - outer.along.start
-  }
-
-  Probe {
-    along: total_length(inner) + offset,
-    across: spot.across - outer.across.start,
-    reel: spot.reel,
-    patch,
-  }
 }
 
 pub fn Mark.is_whole(self, defect: Defect) -> Bool {

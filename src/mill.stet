@@ -10,11 +10,11 @@ part rules/accepted, rules/invariants, rules/rejected, rules/rewinds
 // The steps of the proofs that the code keeps those rules.
 part lemmas/found, lemmas/run
 
-import ./defects { Area, Defect, Patch, Reel, probe_for }
+import ./defects { Area, Defect, Patch, Reel }
 import ./lengths { Extent, Span }
 import ./records { Feed, Finding, Lane, NewDefect, NewReel, Record, Run, Target }
 import ./rejections { Rejection }
-import ./windings { Spot, Stretch, Winding, copies, has_splice, origin, origin_is_held }
+import ./windings { Spot, Stretch, Winding, copies, has_splice, origin, origin_is_held, place_of }
 
 pub type Kind = reel(Size) | roll(Text) | waste
 

@@ -77,6 +77,33 @@ pub spec fn copies_before(stretches: [Stretch], spot: Spot, knife: Int) -> Int {
   stretches.count(stretch => stretch.holds(spot) and spot.across - stretch.across.start < knife)
 }
 
+// How far a spot lies from the inner end and the front edge of a winding or a stretch.
+pub spec data Place { along: Int, across: Int }
+
+// Where a spot lies, if the stretch holds it. This undoes `Stretch.origin`.
+pub spec fn Stretch.place_of(self, spot: Spot) -> Place {
+  Place {
+    along: if @is_reversed { @along.end - 1 - spot.along } else { spot.along - @along.start },
+    across: spot.across - @across.start,
+  }
+}
+
+// Where a spot lies, if the stretches hold it. This undoes `origin`.
+pub spec fn place_of(stretches: [Stretch], width: Int, spot: Spot) -> Place {
+  claim if copies(stretches, spot) > 0
+      and every stretch in stretches { stretch.across.size() == width } {
+    0 <= result.along < total_length(stretches)
+      and 0 <= result.across < width
+      and origin(stretches, result.along, result.across) == spot
+  }
+
+  outer = stretches.last() else return Place { along: 0, across: 0 }
+  inner = stretches[..stretches.size - 1]
+  if not outer.holds(spot) { return place_of(inner, width, spot) }
+  on_outer = outer.place_of(spot)
+  Place { ..on_outer, along: total_length(inner) + on_outer.along }
+}
+
 pub fn Winding.empty(width: Extent) -> Winding { Winding { width, length: 0, stretches: [] } }
 
 pub fn Winding.of_reel(reel: Size, length: Extent, width: Extent) -> Winding {

@@ -46,9 +46,9 @@ proof fn lane_is_found(
   prove every spot: Spot {
     if copies(lane.stretches, spot) > 0 { mill.is_found(finding, winding, spot) }
   } by {
-    probe = probe_for(lane.stretches, lane.width, spot, 0)
+    place = place_of(lane.stretches, lane.width, spot)
     prove if copies(lane.stretches, spot) > 0 {
-      origin(winding.stretches, start + probe.along, span.start + probe.across) == spot
+      origin(winding.stretches, start + place.along, span.start + place.across) == spot
     }
   }
 
@@ -84,12 +84,7 @@ proof fn widened_is_found(
   prove every spot: Spot {
     if widened.holds(spot) { mill.is_found(finding, winding, spot) }
   } by {
-    along = if only.is_reversed {
-      only.along.end - 1 - spot.along
-    } else {
-      spot.along - only.along.start
-    }
-
+    along = only.place_of(spot).along
     prove if widened.holds(spot) {
       origin(winding.stretches, start + along, 0) == only.origin(along, 0)
     }
