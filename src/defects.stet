@@ -85,7 +85,7 @@ pub spec fn Mark.is_true_of(self, stretches: [Stretch]) -> Bool {
     }
 }
 
-// Whether a mark is of the defect that its patch is.
+// Whether a mark gives the same defect as the patch that it came from.
 pub spec fn Mark.has_right_defect(self, reels: [PatchIndex]) -> Bool {
   @reel < reels.size
     and @patch < reels[@reel].patches.size

@@ -1,6 +1,6 @@
 // What the tests of several modules share.
-import ./mill { Mill }
 import ./log_reader { LogReader }
+import ./mill { Mill }
 
 // The mill that a log leaves. This fails if any of its records is rejected.
 pub fn mill_from_bytes(log: [u8]) -> Mill {

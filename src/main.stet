@@ -4,11 +4,11 @@
 // defect has the name to trace, and 3 if the report or the trace couldn't be written in full.
 import cli
 import io
+import ./log_reader { LogReader, Problem }
 import ./mill { Mill }
 import ./options { Options, Output, was_size_refused }
 import ./records
 import ./report
-import ./log_reader { Problem, LogReader }
 import ./trace
 
 spec fn was_any_rejected() -> Bool { records.parse failed _ or Mill.apply failed _ }
@@ -23,12 +23,13 @@ fn main() -> u8 {
   claim if was_any_rejected() { result != 0 }
   claim if was_size_refused() { result == 2 and read_log never called }
 
-  // Unless the command line is refused, `answer` is told what it asks for, and does all the rest.
+  // Unless the command line is refused, `answer` gets the output that it asks for.
   claim cli.read<Options> failed _ or was_size_refused() or answer called
   claim before answer(_, output) {
     any cli.read<Options> returned given { given.asks_for(output) }
   }
 
+  // All the rest is left to `answer`.
   claim every answer returned code { result == code }
   claim never uses read_log except [answer]
   claim never uses reject except [answer]
@@ -66,6 +67,7 @@ fn answer(file: cli.FileOrDash?, output: Output) -> u8 {
     printed == output and any LogReader.finish(_) returned left { identical(left, mill) }
   }
 
+  // The printing, and then the exit code, are left to `print`.
   claim every print returned code { result == code }
   claim never uses io.write_stdout except [print]
 

@@ -16,6 +16,7 @@ spec fn is_there(seen: Sighting, mill: Mill) -> Bool {
 
 // Returns none if no defect has the name.
 pub fn write(mill: Mill, name: Str) -> Text? {
+  // The whole mill is searched, for the name that was asked for.
   claim before sightings_of(searched, sought) { identical(searched, mill) and sought == name }
 
   sightings = sightings_of(mill, name)
