@@ -206,7 +206,7 @@ fn Words.name(edit self, wanted: Str) -> Text {
 
   // Such a name would look like another one, or like `waste`, and not be the same.
   if word.chars.any(is_invisible) { fail @expected(wanted) }
-  @skip()
+  @skip(word)
   word
 }
 
@@ -215,18 +215,20 @@ fn is_invisible(char: Char) -> Bool { char.is_space() or unicode.is_default_igno
 const a_length = "a length above zero, such as 1200.5m"
 
 fn Words.extent(edit self, wanted: Str) -> Extent {
-  extent = Extent.of(@distance(@peek(), wanted)) else fail @expected(wanted)
-  @skip()
+  word = @peek()
+  extent = Extent.of(@distance(word, wanted)) else fail @expected(wanted)
+  @skip(word)
   extent
 }
 
 fn Words.span(edit self) -> Span {
   wanted = "a range such as 10m..12.5m or 400mm..450mm"
-  (from, some(to)) = @peek().cut_text("..") else fail @expected(wanted)
+  word = @peek()
+  (from, some(to)) = word.cut_text("..") else fail @expected(wanted)
   start = @distance(from, wanted)
   end = @distance(to, wanted)
   if start >= end { fail @expected("a range that ends above its start") }
-  @skip()
+  @skip(word)
   Span { start, end }
 }
 
@@ -247,7 +249,7 @@ fn Words.require_word(edit self, word: Str) {
 
 fn Words.accept(edit self, word: Str) -> Bool {
   if @peek() != word { return false }
-  @skip()
+  @skip(word)
   true
 }
 
@@ -265,7 +267,8 @@ fn starts_comment(text: Str) -> Bool {
   text.starts_with("#") and text.get(1) is not some('0'..='9')
 }
 
-fn Words.skip(edit self) { @rest = @rest.trim_start()[@peek().size..] }
+// Moves past the word that `peek` has just returned.
+fn Words.skip(edit self, word: Str) { @rest = @rest.trim_start()[word.size..] }
 
 fn Words.expected(self, wanted: Str) -> Malformed {
   word = @peek()

@@ -341,6 +341,7 @@ pub fn Winding.lane(self, between: Span) -> Winding {
   }
 
   var lane = Winding.empty(between.size())
+  lane.stretches.reserve(@stretches.size)
   for at, stretch in @stretches {
     invariant lane.width == between.size() and lane.length == total_length(@stretches[..at])
 
